@@ -1,0 +1,20 @@
+// Steps for the scenes, which run the real server on a simulated network, disk and clock.
+import json
+import server/scenarios { TestClient, anonymous, as_user }
+import ./languages { Language }
+import ./main
+
+pub fn with_server(scene: fn()) { scenarios.run(main.main, scene) }
+
+fn credentials(name: Str) -> json.Writer {
+  json.object().put("name", name).put("password", "{name} password")
+}
+
+pub fn sign_up(name: Str, reads: List<Language>) -> TestClient {
+  as_user(name)
+    .with_login(anonymous().post("/join", credentials(name).put("reads", reads).finish()))
+}
+
+pub fn sign_in(name: Str) -> TestClient {
+  as_user(name).with_login(anonymous().post("/login", credentials(name).finish()))
+}

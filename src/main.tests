@@ -1,0 +1,21 @@
+// Tests of the whole server. These find each route by themselves, including any that's added later.
+import server/access_test { Customer }
+import server/request_search
+import server/scenarios
+import ./helpers { sign_up, with_server }
+
+with scenarios
+
+fn set_up_resident(name: Str) -> Customer {
+  (resident, spare) = (sign_up(name, [:cy, :en]), helpers.sign_in(name))
+  Customer { people: [resident], leavers: [(spare, spare.new_request("POST", "/logout", ""))] }
+}
+
+test "each route keeps residents apart" {
+  set_time_limit(5m)
+  access_test.run(with_server, set_up_resident)
+}
+
+test "no sequence of requests breaks a rule" (seed: request_search.Seed) {
+  request_search.run(with_server, seed, set_up_resident)
+}
