@@ -18,3 +18,12 @@ pub fn sign_up(name: Str, reads: List<Language>) -> TestClient {
 pub fn sign_in(name: Str) -> TestClient {
   as_user(name).with_login(anonymous().post("/login", credentials(name).finish()))
 }
+
+pub fn post_body(language: Language, text: Str) -> Text {
+  json.object().put("language", language).put("text", text).finish()
+}
+
+// Returns the new post's id.
+pub fn write_post(author: TestClient, language: Language, text: Str) -> Text {
+  author.post("/posts", post_body(language, text)).text_at("id")
+}

@@ -11,10 +11,12 @@ import server/http
 import server/members
 import server/saved_state
 import ./accounts
+import ./posting
 import ./state { database }
 
 fn add_routes(edit router: http.Router<Text>) {
   accounts.add_routes(edit router)
+  posting.add_routes(edit router)
   router.health("/healthz", () => true)
 }
 

@@ -1,11 +1,15 @@
 // These tests break each rule in `State.rules` on purpose. The routes never do, so nothing else
 // would notice if a rule were weakened or removed.
 
-// Ann reads only Welsh, and Bo only English.
+fn post_by(author: Str) -> Post { Post { author, language: :cy, posted: Moment.epoch() } }
+
+// Ann reads only Welsh, and Bo only English. Ann has written the post "p", in Welsh.
 fn forum() -> State {
   var state = State {}
   state.residents.put("ann", Resident { name: "ann", reads: [:cy] })
   state.residents.put("bo", Resident { name: "bo", reads: [:en] })
+  state.posts.put("p", post_by("ann"))
+  state.originals.put("p", "Bore da")
   state
 }
 
@@ -23,4 +27,28 @@ test "only a resident can state their own languages" {
   expect broken_rule("ann", state => state.residents.put("ann", bilingual)) is none
   expect broken_rule("bo", state => state.residents.put("ann", bilingual))
     == "only a resident can state their own languages"
+}
+
+test "a post keeps its true author, language and age" {
+  rule = "a post keeps its true author, language and age"
+  later = Post { ..post_by("ann"), posted: Moment.epoch() + 1h }
+  in_english = Post { ..post_by("ann"), language: :en }
+  expect broken_rule("ann", state => state.posts.put("q", post_by("ann"))) is none
+  expect broken_rule("bo", state => state.posts.put("q", post_by("ann"))) == rule
+  expect broken_rule("ann", state => state.posts.put("q", later)) == rule
+  expect broken_rule("ann", state => state.posts.put("p", later)) == rule
+  expect broken_rule("ann", state => state.posts.put("p", in_english)) == rule
+  expect broken_rule("ann", state => state.posts.remove("p")) == rule
+}
+
+test "an author's words never change" {
+  expect broken_rule("ann", state => state.originals.put("p", "Nos da"))
+    == "an author's words never change"
+}
+
+test "a resident has at most 10,000 posts" {
+  expect broken_rule("bo", state => for i in 0..10_000 { state.posts.put("{i}", post_by("bo")) })
+    is none
+  expect broken_rule("bo", state => for i in 0..10_001 { state.posts.put("{i}", post_by("bo")) })
+    == "You have written too many posts."
 }

@@ -1,0 +1,30 @@
+import server/scenarios { kill, start, stored_rows }
+import ./helpers { post_body, sign_up, with_server }
+
+with scenarios
+
+test "a post is saved once for each idempotency key, and survives a crash" {
+  with_server(() => {
+    ann = sign_up("ann", [:cy]).with_header("idempotency-key", "k")
+    for _ in 0..2 {
+      expect ann.post("/posts", post_body(:cy, "Bore da")).status() == 201
+    }
+
+    kill()
+    start([])
+    expect stored_rows("posts").size == 1 and stored_rows("originals").size == 1
+  })
+}
+
+test "a post has a language, and up to 4,000 characters that aren't all blank" {
+  with_server(() => {
+    ann = sign_up("ann", [:cy])
+    expect ann.post("/posts", post_body(:cy, "ŵ".repeat(4_000))).status() == 201
+    for text in ["", " \n", "\u{a0}", "w".repeat(4_001)] {
+      expect ann.post("/posts", post_body(:cy, text)).status() == 400
+    }
+
+    expect ann.post("/posts", `{"text":"Bore da"}`).status() == 400
+    expect ann.post("/posts", `{"language":"fr","text":"Bonjour"}`).status() == 400
+  })
+}
