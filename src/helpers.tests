@@ -1,6 +1,6 @@
 // Steps for the scenes, which run the real server on a simulated network, disk and clock.
 import json
-import server/scenarios { TestClient, anonymous, as_user }
+import server/scenarios { Reply, TestClient, anonymous, as_user }
 import ./languages { Language }
 import ./main
 
@@ -26,4 +26,12 @@ pub fn post_body(language: Language, text: Str) -> Text {
 // Returns the new post's id.
 pub fn write_post(author: TestClient, language: Language, text: Str) -> Text {
   author.post("/posts", post_body(language, text)).text_at("id")
+}
+
+pub fn open_post(resident: TestClient, id: Str) -> Reply { resident.post("/show/posts/{id}", "") }
+
+// Returns a post's readers and its votes.
+pub fn counts_of(resident: TestClient, id: Str) -> (Int, Int) {
+  reply = resident.get("/posts/{id}/reception")
+  (reply.int_at("reception.readers"), reply.int_at("reception.votes"))
 }

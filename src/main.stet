@@ -12,11 +12,13 @@ import server/members
 import server/saved_state
 import ./accounts
 import ./posting
+import ./showing
 import ./state { database }
 
 fn add_routes(edit router: http.Router<Text>) {
   accounts.add_routes(edit router)
   posting.add_routes(edit router)
+  showing.add_routes(edit router)
   router.health("/healthz", () => true)
 }
 

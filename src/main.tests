@@ -2,18 +2,21 @@
 import server/access_test { Customer }
 import server/request_search
 import server/scenarios
-import ./helpers { sign_up, with_server }
+import ./helpers { open_post, sign_up, with_server, write_post }
 
 with scenarios
 
 fn set_up_resident(name: Str) -> Customer {
   (resident, spare) = (sign_up(name, [:cy, :en]), helpers.sign_in(name))
+  id = write_post(resident, :cy, "Bore da gan {name}")
+  _ = open_post(resident, id)
   Customer { people: [resident], leavers: [(spare, spare.new_request("POST", "/logout", ""))] }
 }
 
-test "each route keeps residents apart" {
+// Every resident may see every post, and its counts.
+test "each route keeps residents apart, but for the posts that they share" {
   set_time_limit(5m)
-  access_test.run(with_server, set_up_resident)
+  access_test.run(with_server, set_up_resident, [:shared("/show/*"), :shared("/posts/*")])
 }
 
 test "no sequence of requests breaks a rule" (seed: request_search.Seed) {

@@ -6,6 +6,7 @@ import server/saved_state { Tx }
 import server/store
 import ./languages { Language, Languages }
 import ./ranking { Counts }
+import ./views { View }
 
 pub data Resident { name: Text, reads: Languages }
 
@@ -31,6 +32,7 @@ pub type State {
   pub residents: store.Table<Text, Resident> = store.Table(),  // by member id
   pub posts: store.Table<Text, Post, store.InMemory, PostIndexes> = store.Table(),
   pub originals: store.Table<Text, PostText> = store.Table(),  // by post id
+  pub views: store.Table<(Text, Text), View> = store.Table(),  // by member id and post id
 }
 
 pub State is store.Tables
@@ -43,7 +45,7 @@ pub State is saved_state.Stored {
   // This runs after every change, whichever route made it. If a rule is broken, nothing is saved.
   fn rules(before: State, after: State, edit tx: Tx) {
     // A new table won't compile until it's listed here.
-    State { residents, posts, originals } = after
+    State { residents, posts, originals, views } = after
 
     own_languages = residents.all_changes(before.residents, (id, _, _) => id == tx.user_id)
     tx.guard_rule("only a resident can state their own languages", own_languages)
@@ -59,6 +61,30 @@ pub State is saved_state.Stored {
     words_are_fixed = originals.all_old_rows(before.originals, _ => false)
     tx.guard_rule("an author's words never change", words_are_fixed)
 
+    // The next three make a post's counts the number of different residents who read it.
+    own_views = views.all_changes(before.views, ((resident_id, post_id), _, now) => {
+      resident_id == tx.user_id and now?.post == post_id
+    })
+
+    tx.guard_rule("a resident has one view of a post, and only they can change it", own_views)
+
+    readers_add_up = views.totals_match(
+      before.views,
+      key: view => view.post,
+      amount: view => view.readers(),
+      totals: posts,
+      totals_before: before.posts,
+      total: post => post.counts.readers,
+    )
+    tx.guard_rule("a post's readers are counted from its views", readers_add_up)
+
+    only_readable = views.all_changes(before.views, ((resident_id, _), _, now) => {
+      (now?.cy != :readable or after.can_read(resident_id, :cy))
+        and (now?.en != :readable or after.can_read(resident_id, :en))
+    })
+
+    tx.guard_rule("a showing only counts in a language that the resident reads", only_readable)
+
     // A request may break this rule, and gets 409 with its message.
     tx.guard_rule(
       "a resident has at most 10,000 posts",
@@ -70,4 +96,36 @@ pub State is saved_state.Stored {
 
 pub fn State.resident(self, id: Str) -> Resident {
   @residents.get(id) else fail error.conflict("State your languages first.", code: "no_languages")
+}
+
+fn State.can_read(self, resident_id: Str, language: Language) -> Bool {
+  @residents.get(resident_id) is some(resident) and resident.reads.has(language)
+}
+
+pub fn State.name_of(self, writer_id: Str) -> Text {
+  @residents.get(writer_id)?.name else panic("only residents write, and none is removed")
+}
+
+pub fn State.post(self, id: Str) -> Post { error.found(@posts.get(id)) }
+
+pub fn State.original(self, post_id: Str) -> Text {
+  @originals.get(post_id) else panic("a post is saved along with its text")
+}
+
+pub fn State.view(self, resident_id: Str, post_id: Str) -> View {
+  view = @views.get((resident_id, post_id)) else View { post: post_id }
+  if view.post != post_id { panic("a view is kept under its own post") }
+  view
+}
+
+// Changes a resident's view of a post, and moves the post's counts to match.
+pub fn State.edit_view(edit self, resident_id: Str, post_id: Str, changed: fn(View) -> View) {
+  post = @post(post_id)
+  was = @view(resident_id, post_id)
+  now = changed(was)
+  if now == was { return }
+
+  @views.put((resident_id, post_id), now)
+  counts = Counts { ..post.counts, readers: post.counts.readers - was.readers() + now.readers() }
+  if counts != post.counts { @posts.put(post_id, Post { ..post, counts }) }
 }

@@ -52,3 +52,30 @@ test "a resident has at most 10,000 posts" {
   expect broken_rule("bo", state => for i in 0..10_001 { state.posts.put("{i}", post_by("bo")) })
     == "You have written too many posts."
 }
+
+fn put_view(edit state: State, resident_id: Str, view: View, counts: Counts) {
+  state.views.put((resident_id, "p"), view)
+  state.posts.put("p", Post { ..post_by("ann"), counts })
+}
+
+test "a resident has one view of a post, and only they can change it" {
+  rule = "a resident has one view of a post, and only they can change it"
+  (view, counts) = (View { post: "p", cy: :readable }, Counts { readers: 1 })
+  expect broken_rule("ann", state => put_view(edit state, "ann", view, counts)) is none
+  expect broken_rule("bo", state => put_view(edit state, "ann", view, counts)) == rule
+  expect broken_rule("ann", state => state.views.put(("ann", "another key"), view)) == rule
+}
+
+test "a post's readers are counted from its views" {
+  (showing, readers) = each((views.Showing.readable, 0), (:readable, 2), (:unreadable, 1))
+  view = View { post: "p", cy: showing }
+  expect broken_rule("ann", state => put_view(edit state, "ann", view, Counts { readers }))
+    == "a post's readers are counted from its views"
+}
+
+test "a showing only counts in a language that the resident reads" {
+  (who, view) =
+    each(("bo", View { post: "p", cy: :readable }), ("ann", View { post: "p", en: :readable }))
+  expect broken_rule(who, state => put_view(edit state, who, view, Counts { readers: 1 }))
+    == "a showing only counts in a language that the resident reads"
+}

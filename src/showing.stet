@@ -1,0 +1,79 @@
+// Showing posts to residents. Each showing is recorded, so these routes are POSTs: a GET may be
+// prefetched, or set off by another site's link, and nobody would have seen the post.
+import json { Json }
+import server/http { Request, Response, SignedIn }
+import server/verbs { Verbs }
+import ./languages { Language }
+import ./ranking
+import ./state { database, Post, State }
+import ./views { Showing }
+
+pub fn add_routes(edit router: http.Router<Text>) {
+  router.write("POST /show/posts/:id", show_post)
+  router.read("GET /posts/:id/reception", reception)
+}
+
+data Reception is Json { readers: Int, votes: Int, approval: Int, age_seconds: Int, score: Int }
+
+fn Reception.of(post: Post, now: Moment) -> Reception {
+  age_seconds = ranking.age_seconds(post.posted, now)
+  Reception {
+    readers: post.counts.readers,
+    votes: post.counts.votes,
+    approval: post.counts.approval(),
+    age_seconds,
+    score: ranking.score(post.counts, age_seconds),
+  }
+}
+
+// `reception` is as it stood before this showing was counted.
+data ShownPost {
+  id: Text,
+  author: Text,
+  posted: Moment,
+  language: Language,
+  can_read: Bool,
+  text: Text,
+  reception: Reception,
+}
+
+ShownPost is Json { writes_null = true }
+
+// Returns a post as a resident is to see it, and records that they have. It's the only way that a
+// post's text reaches a reader.
+fn show(edit state: State, resident_id: Str, id: Str, now: Moment) -> ShownPost {
+  reads = state.resident(resident_id).reads
+  post = state.post(id)
+  language = post.language
+  shown = ShownPost {
+    id,
+    author: state.name_of(post.author),
+    posted: post.posted,
+    language,
+    can_read: reads.has(language),
+    text: state.original(id),
+    reception: Reception.of(post, now),
+  }
+
+  state.edit_view(resident_id, id, view => view.after_showing(language, reads))
+  shown
+}
+
+fn show_post(caller: SignedIn<Text>, request: Request, id: Str) -> Response {
+  database.write(request, caller, (state, tx) => {
+    http.json_of(200, show(edit state, tx.user_id, id, tx.now))
+  })
+}
+
+data OwnView is Json { cy: Showing, en: Showing }
+data ReceptionReply is Json { reception: Reception, you: OwnView }
+
+// This has none of the post's text, so it isn't a showing.
+fn reception(caller: SignedIn<Text>, id: Str) -> ReceptionReply {
+  state = database.state()
+  view = state.view(caller.id, id)
+  ReceptionReply {
+    reception: Reception.of(state.post(id), Clock.now()),
+    you: OwnView { cy: view.cy, en: view.en },
+  }
+}
