@@ -35,3 +35,5 @@ pub fn counts_of(resident: TestClient, id: Str) -> (Int, Int) {
   reply = resident.get("/posts/{id}/reception")
   (reply.int_at("reception.readers"), reply.int_at("reception.votes"))
 }
+
+pub fn vote_for(resident: TestClient, id: Str) -> Reply { resident.put("/posts/{id}/vote", "") }

@@ -13,12 +13,14 @@ import server/saved_state
 import ./accounts
 import ./posting
 import ./showing
+import ./voting
 import ./state { database }
 
 fn add_routes(edit router: http.Router<Text>) {
   accounts.add_routes(edit router)
   posting.add_routes(edit router)
   showing.add_routes(edit router)
+  voting.add_routes(edit router)
   router.health("/healthz", () => true)
 }
 

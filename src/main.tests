@@ -2,7 +2,7 @@
 import server/access_test { Customer }
 import server/request_search
 import server/scenarios
-import ./helpers { open_post, sign_up, with_server, write_post }
+import ./helpers { open_post, sign_up, vote_for, with_server, write_post }
 
 with scenarios
 
@@ -10,6 +10,7 @@ fn set_up_resident(name: Str) -> Customer {
   (resident, spare) = (sign_up(name, [:cy, :en]), helpers.sign_in(name))
   id = write_post(resident, :cy, "Bore da gan {name}")
   _ = open_post(resident, id)
+  _ = vote_for(resident, id)
   Customer { people: [resident], leavers: [(spare, spare.new_request("POST", "/logout", ""))] }
 }
 

@@ -34,6 +34,7 @@ data ShownPost {
   language: Language,
   can_read: Bool,
   text: Text,
+  voted: Bool,
   reception: Reception,
 }
 
@@ -52,6 +53,7 @@ fn show(edit state: State, resident_id: Str, id: Str, now: Moment) -> ShownPost 
     language,
     can_read: reads.has(language),
     text: state.original(id),
+    voted: state.view(resident_id, id).has_voted,
     reception: Reception.of(post, now),
   }
 
@@ -65,7 +67,7 @@ fn show_post(caller: SignedIn<Text>, request: Request, id: Str) -> Response {
   })
 }
 
-data OwnView is Json { cy: Showing, en: Showing }
+data OwnView is Json { cy: Showing, en: Showing, voted: Bool }
 data ReceptionReply is Json { reception: Reception, you: OwnView }
 
 // This has none of the post's text, so it isn't a showing.
@@ -74,6 +76,6 @@ fn reception(caller: SignedIn<Text>, id: Str) -> ReceptionReply {
   view = state.view(caller.id, id)
   ReceptionReply {
     reception: Reception.of(state.post(id), Clock.now()),
-    you: OwnView { cy: view.cy, en: view.en },
+    you: OwnView { cy: view.cy, en: view.en, voted: view.has_voted },
   }
 }

@@ -61,7 +61,8 @@ pub State is saved_state.Stored {
     words_are_fixed = originals.all_old_rows(before.originals, _ => false)
     tx.guard_rule("an author's words never change", words_are_fixed)
 
-    // The next three make a post's counts the number of different residents who read it.
+    // The rules on views make a post's counts the numbers of different residents who read it, and
+    // who voted for it.
     own_views = views.all_changes(before.views, ((resident_id, post_id), _, now) => {
       resident_id == tx.user_id and now?.post == post_id
     })
@@ -77,6 +78,22 @@ pub State is saved_state.Stored {
       total: post => post.counts.readers,
     )
     tx.guard_rule("a post's readers are counted from its views", readers_add_up)
+
+    votes_add_up = views.totals_match(
+      before.views,
+      key: view => view.post,
+      amount: view => view.votes(),
+      totals: posts,
+      totals_before: before.posts,
+      total: post => post.counts.votes,
+    )
+    tx.guard_rule("a post's votes are counted from its views", votes_add_up)
+
+    only_readers_vote = views.all_changes(before.views, (_, was, now) => {
+      now?.has_voted != true or (was is some(earlier) and earlier.is_reader())
+    })
+
+    tx.guard_rule("only a post's reader can vote for it", only_readers_vote)
 
     only_readable = views.all_changes(before.views, ((resident_id, _), _, now) => {
       (now?.cy != :readable or after.can_read(resident_id, :cy))
@@ -126,6 +143,10 @@ pub fn State.edit_view(edit self, resident_id: Str, post_id: Str, changed: fn(Vi
   if now == was { return }
 
   @views.put((resident_id, post_id), now)
-  counts = Counts { ..post.counts, readers: post.counts.readers - was.readers() + now.readers() }
+  counts = Counts {
+    readers: post.counts.readers - was.readers() + now.readers(),
+    votes: post.counts.votes - was.votes() + now.votes(),
+  }
+
   if counts != post.counts { @posts.put(post_id, Post { ..post, counts }) }
 }

@@ -79,3 +79,17 @@ test "a showing only counts in a language that the resident reads" {
   expect broken_rule(who, state => put_view(edit state, who, view, Counts { readers: 1 }))
     == "a showing only counts in a language that the resident reads"
 }
+
+test "a post's votes are counted from its views" {
+  view = View { post: "p", cy: :readable }
+  counts = Counts { readers: 1, votes: 1 }
+  expect broken_rule("ann", state => put_view(edit state, "ann", view, counts))
+    == "a post's votes are counted from its views"
+}
+
+test "only a post's reader can vote for it" {
+  view = View { post: "p", cy: :unreadable, has_voted: true }
+  counts = Counts { readers: 1, votes: 1 }
+  expect broken_rule("bo", state => put_view(edit state, "bo", view, counts))
+    == "only a post's reader can vote for it"
+}

@@ -1,0 +1,65 @@
+import tasks
+import server/scenarios
+import ./helpers { counts_of, open_post, sign_up, vote_for, with_server, write_post }
+
+with scenarios
+
+test "a vote counts once, and can be withdrawn" {
+  with_server(() => {
+    ann = sign_up("ann", [:cy])
+    id = write_post(ann, :cy, "Bore da")
+    _ = open_post(ann, id)
+    for _ in 0..2 { expect vote_for(ann, id).status() == 204 }
+    _ = open_post(ann, id)
+    expect counts_of(ann, id) == (1, 1)
+    expect ann.get("/posts/{id}/reception").json_at("you.voted") == "true"
+
+    for _ in 0..2 { expect ann.delete("/posts/{id}/vote").status() == 204 }
+    expect counts_of(ann, id) == (1, 0)
+  })
+}
+
+test "nobody votes for a post that they haven't been able to read" {
+  with_server(() => {
+    (ann, bo) = (sign_up("ann", [:cy]), sign_up("bo", [:en]))
+    id = write_post(ann, :cy, "Bore da")
+    _ = open_post(bo, id)
+    for resident in [ann, bo] {
+      refused = vote_for(resident, id)
+      expect refused.status() == 409 and refused.contains("unread")
+    }
+
+    expect counts_of(ann, id) == (0, 0)
+    expect vote_for(ann, "missing").status() == 404
+    expect ann.delete("/posts/missing/vote").status() == 404
+  })
+}
+
+test "residents who read and vote at the same time each count once" {
+  with_server(() => {
+    residents = [sign_up("ann", [:cy]), sign_up("cai", [:cy, :en])]
+    id = write_post(residents[0], :cy, "Bore da")
+    statuses = simulate(only: [], () => tasks.map_index(4, i => {
+      _ = open_post(residents[i % 2], id)
+      vote_for(residents[i % 2], id).status()
+    }))
+
+    expect statuses.all(status => status == 204)
+    expect counts_of(residents[0], id) == (2, 2)
+  })
+}
+
+test "whatever fails, an acknowledged vote is kept and a retry doesn't count twice" {
+  with_server(() => {
+    ann = sign_up("ann", [:cy])
+    id = write_post(ann, :cy, "Bore da")
+    reply = simulate(() => {
+      _ = open_post(ann, id)
+      vote_for(ann, id)
+    })
+
+    if reply.end is :status(204) { expect counts_of(ann, id) == (1, 1) }
+    expect open_post(ann, id).status() == 200 and vote_for(ann, id).status() == 204
+    expect counts_of(ann, id) == (1, 1)
+  })
+}
