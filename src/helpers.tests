@@ -37,3 +37,12 @@ pub fn counts_of(resident: TestClient, id: Str) -> (Int, Int) {
 }
 
 pub fn vote_for(resident: TestClient, id: Str) -> Reply { resident.put("/posts/{id}/vote", "") }
+
+pub fn read_and_vote(resident: TestClient, id: Str) {
+  expect open_post(resident, id).status() == 200 and vote_for(resident, id).status() == 204
+}
+
+// Returns one field of each item in a reply's list.
+pub fn each_text(reply: Reply, list: Str, field: Str) -> List<Text> {
+  List.filled_by(reply.int_at("{list}.size"), i => reply.text_at("{list}.{i}.{field}"))
+}

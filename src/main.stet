@@ -14,6 +14,7 @@ import ./accounts
 import ./posting
 import ./showing
 import ./voting
+import ./lists
 import ./state { database }
 
 fn add_routes(edit router: http.Router<Text>) {
@@ -21,6 +22,7 @@ fn add_routes(edit router: http.Router<Text>) {
   posting.add_routes(edit router)
   showing.add_routes(edit router)
   voting.add_routes(edit router)
+  lists.add_routes(edit router)
   router.health("/healthz", () => true)
 }
 

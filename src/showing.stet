@@ -13,7 +13,7 @@ pub fn add_routes(edit router: http.Router<Text>) {
   router.read("GET /posts/:id/reception", reception)
 }
 
-data Reception is Json { readers: Int, votes: Int, approval: Int, age_seconds: Int, score: Int }
+pub data Reception is Json { readers: Int, votes: Int, approval: Int, age_seconds: Int, score: Int }
 
 fn Reception.of(post: Post, now: Moment) -> Reception {
   age_seconds = ranking.age_seconds(post.posted, now)
@@ -27,7 +27,7 @@ fn Reception.of(post: Post, now: Moment) -> Reception {
 }
 
 // `reception` is as it stood before this showing was counted.
-data ShownPost {
+pub data ShownPost {
   id: Text,
   author: Text,
   posted: Moment,
@@ -38,11 +38,11 @@ data ShownPost {
   reception: Reception,
 }
 
-ShownPost is Json { writes_null = true }
+pub ShownPost is Json { writes_null = true }
 
 // Returns a post as a resident is to see it, and records that they have. It's the only way that a
 // post's text reaches a reader.
-fn show(edit state: State, resident_id: Str, id: Str, now: Moment) -> ShownPost {
+pub fn show(edit state: State, resident_id: Str, id: Str, now: Moment) -> ShownPost {
   reads = state.resident(resident_id).reads
   post = state.post(id)
   language = post.language

@@ -22,10 +22,13 @@ pub data Post {
   counts: Counts = Counts {},
 }
 
-pub data PostIndexes { author: store.Index<Text> }
+pub data PostIndexes { author: store.Index<Text>, rank: store.Index<Int> }
 
 pub PostIndexes is store.Indexes<Text, Post> {
-  fn add_keys(edit self, _id: Text, post: Post) { @author.add(post.author) }
+  fn add_keys(edit self, _id: Text, post: Post) {
+    @author.add(post.author)
+    @rank.add(ranking.sort_key(post.counts, post.posted))
+  }
 }
 
 pub type State {

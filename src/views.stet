@@ -7,8 +7,16 @@ import ./languages { Language, Languages }
 pub type Showing = unseen | unreadable | readable
 pub Showing is Json
 
-// `post` repeats part of the row's key, since the rule that adds up views is only given their rows.
-pub data View { post: Text, cy: Showing = :unseen, en: Showing = :unseen, has_voted: Bool = false }
+// A visit is one reading of a list, from its first page on.
+pub data PageOfVisit { visit: u32, page: u32 }
+
+pub data View {
+  post: Text,  // as in the row's key, which the rules that add up views aren't given
+  cy: Showing = :unseen,
+  en: Showing = :unseen,
+  has_voted: Bool = false,
+  last_listed: PageOfVisit? = none,
+}
 
 pub fn View.showing(self, language: Language) -> Showing {
   match language {
@@ -37,4 +45,9 @@ pub fn View.readers(self) -> Int {
 
 pub fn View.votes(self) -> Int {
   if @has_voted { 1 } else { 0 }
+}
+
+// Being read can lower a post, and so move it to a later page of the same visit.
+pub fn View.was_listed_before(self, place: PageOfVisit) -> Bool {
+  @last_listed is some(last) and last.visit == place.visit and last.page < place.page
 }

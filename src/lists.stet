@@ -1,0 +1,69 @@
+// The front page, which has the same order for everyone.
+import error
+import json { Json }
+import server/http { Request, Response, SignedIn }
+import server/saved_state { Tx }
+import server/verbs { Verbs }
+import ./showing { ShownPost }
+import ./state { database, State }
+import ./views { PageOfVisit, View }
+
+pub fn add_routes(edit router: http.Router<Text>) {
+  router.write("POST /show/front-page", front_page)
+}
+
+type PageSize = Int where 1 <= it <= 100
+data Wanted is http.Query { from: Text? = none, limit: PageSize = 20 }
+
+data Listing { posts: List<ShownPost>, next: Text? }
+Listing is Json { writes_null = true }
+
+// `position` is the store's own cursor.
+data Cursor { place: PageOfVisit, position: Text }
+
+fn Cursor.first() -> Cursor {
+  Cursor { place: PageOfVisit { visit: u32(Random.below(1 << 32)), page: 0 }, position: "" }
+}
+
+// A cursor that's sent out has the page that was just shown. This returns the one after it.
+fn Cursor.after(text: Str) -> Cursor? {
+  [visit, page, ..] = text.split('.').list() else return none
+  place = PageOfVisit {
+    visit: try u32.of(try visit.to_int()),
+    page: try (try u32.of(try page.to_int())).checked_add(1),
+  }
+
+  Cursor { place, position: try text.strip_prefix("{visit}.{page}.") }
+}
+
+fn Cursor.text(self) -> Text { "{@place.visit}.{@place.page}.{@position}" }
+
+fn Wanted.cursor(self) -> Cursor {
+  from = @from else return Cursor.first()
+  Cursor.after(from) else fail error.bad_request("`from` must be a page's `next`.")
+}
+
+fn show_page(edit state: State, tx: Tx, wanted: Wanted) -> Listing {
+  _ = state.resident(tx.user_id)
+  Cursor { place, position } = wanted.cursor()
+  ranked = state.posts.all_by(it => it.rank).reversed()
+  page = ranked.page<Text>(position, wanted.limit, (id, _) => {
+    if state.view(tx.user_id, id).was_listed_before(place) { none } else { id }
+  })
+
+  var posts = List<ShownPost>()
+  for id in page.items {
+    posts.push(showing.show(edit state, tx.user_id, id, tx.now))
+    state.edit_view(tx.user_id, id, view => View { ..view, last_listed: place })
+  }
+
+  Listing { posts, next: page.next.map(next => Cursor { place, position: next }.text()) }
+}
+
+fn front_page(caller: SignedIn<Text>, request: Request, wanted: Wanted) -> Response {
+  database.write(
+    request,
+    caller,
+    (state, tx) => http.json_of(200, show_page(edit state, tx, wanted)),
+  )
+}

@@ -1,0 +1,76 @@
+import server/scenarios { TestClient, day, move_clock }
+import ./helpers { counts_of, each_text, read_and_vote, sign_up, with_server, write_post }
+
+with scenarios
+
+fn front_page_of(resident: TestClient) -> List<Text> {
+  each_text(resident.post("/show/front-page", ""), "posts", "text")
+}
+
+test "a Welsh post that its few readers like leads an English one with more votes" {
+  with_server(() => {
+    welsh_readers = List.filled_by(3, i => sign_up("welsh{i}", [:cy]))
+    english_readers = List.filled_by(12, i => sign_up("english{i}", [:en]))
+    welsh = write_post(welsh_readers[0], :cy, "Bore da")
+    english = write_post(english_readers[0], :en, "Good morning")
+    for resident in welsh_readers + english_readers { _ = front_page_of(resident) }
+    for resident in welsh_readers { read_and_vote(resident, welsh) }
+    for resident in english_readers[..5] { read_and_vote(resident, english) }
+
+    expect counts_of(welsh_readers[0], welsh) == (3, 3)
+    expect counts_of(welsh_readers[0], english) == (12, 5)
+    for resident in [welsh_readers[0], english_readers[0]] {
+      expect front_page_of(resident) == ["Bore da", "Good morning"]
+    }
+  })
+}
+
+test "a new post starts below a well-liked recent one, and above an old one" {
+  with_server(() => {
+    ann = sign_up("ann", [:en])
+    read_and_vote(ann, write_post(ann, :en, "liked"))
+    move_clock(day * 2)
+    _ = write_post(ann, :en, "two days on")
+    move_clock(day)
+    _ = write_post(ann, :en, "three days on")
+    expect front_page_of(ann) == ["three days on", "liked", "two days on"]
+  })
+}
+
+test "only the posts on the page count as shown" {
+  with_server(() => {
+    ann = sign_up("ann", [:en])
+    (older, newer) = (write_post(ann, :en, "older"), write_post(ann, :en, "newer"))
+    expect each_text(ann.post("/show/front-page?limit=1", ""), "posts", "id") == [newer]
+    expect counts_of(ann, newer) == (1, 0) and counts_of(ann, older) == (0, 0)
+  })
+}
+
+test "paging shows each post once, though showing it lowers it, and a page can be asked for again" {
+  with_server(() => {
+    (ann, bo) = (sign_up("ann", [:en]), sign_up("bo", [:en]))
+    for text in ["a", "b", "c"] { read_and_vote(ann, write_post(ann, :en, text)) }
+
+    first = bo.post("/show/front-page?limit=1", "")
+    expect each_text(first, "posts", "text") == ["c"]
+    var last = first
+    for _ in 0..2 {
+      last = bo.post("/show/front-page?limit=2&from={first.text_at("next")}", "")
+      expect each_text(last, "posts", "text") == ["b", "a"]
+    }
+
+    expect last.json_at("next") == "null"
+    expect front_page_of(bo) == ["c", "b", "a"]
+  })
+}
+
+test "a bad cursor or page size is refused" {
+  with_server(() => {
+    ann = sign_up("ann", [:en])
+    for query in [
+      "from=x", "from=1.1", "from=-1.0.x", "from=1.4294967295.x", "limit=0", "limit=101",
+    ] {
+      expect ann.post("/show/front-page?{query}", "").status() == 400
+    }
+  })
+}
