@@ -46,3 +46,7 @@ pub fn read_and_vote(resident: TestClient, id: Str) {
 pub fn each_text(reply: Reply, list: Str, field: Str) -> List<Text> {
   List.filled_by(reply.int_at("{list}.size"), i => reply.text_at("{list}.{i}.{field}"))
 }
+
+pub fn write_reply(author: TestClient, parent: Str, language: Language, text: Str) -> Text {
+  author.post("/posts/{parent}/replies", post_body(language, text)).text_at("id")
+}

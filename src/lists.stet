@@ -1,15 +1,16 @@
-// The front page, which has the same order for everyone.
+// The front page, and the replies to a post. Each has the same order for everyone.
 import error
 import json { Json }
 import server/http { Request, Response, SignedIn }
 import server/saved_state { Tx }
 import server/verbs { Verbs }
 import ./showing { ShownPost }
-import ./state { database, State }
+import ./state { database, front_page, State }
 import ./views { PageOfVisit, View }
 
 pub fn add_routes(edit router: http.Router<Text>) {
-  router.write("POST /show/front-page", front_page)
+  router.write("POST /show/front-page", show_front_page)
+  router.write("POST /show/posts/:id/replies", show_replies)
 }
 
 type PageSize = Int where 1 <= it <= 100
@@ -43,10 +44,10 @@ fn Wanted.cursor(self) -> Cursor {
   Cursor.after(from) else fail error.bad_request("`from` must be a page's `next`.")
 }
 
-fn show_page(edit state: State, tx: Tx, wanted: Wanted) -> Listing {
+fn show_page(edit state: State, tx: Tx, parent: Str, wanted: Wanted) -> Listing {
   _ = state.resident(tx.user_id)
   Cursor { place, position } = wanted.cursor()
-  ranked = state.posts.all_by(it => it.rank).reversed()
+  ranked = state.posts.all_by(it => it.rank).under(parent).reversed()
   page = ranked.page<Text>(position, wanted.limit, (id, _) => {
     if state.view(tx.user_id, id).was_listed_before(place) { none } else { id }
   })
@@ -60,10 +61,15 @@ fn show_page(edit state: State, tx: Tx, wanted: Wanted) -> Listing {
   Listing { posts, next: page.next.map(next => Cursor { place, position: next }.text()) }
 }
 
-fn front_page(caller: SignedIn<Text>, request: Request, wanted: Wanted) -> Response {
-  database.write(
-    request,
-    caller,
-    (state, tx) => http.json_of(200, show_page(edit state, tx, wanted)),
-  )
+fn show_front_page(caller: SignedIn<Text>, request: Request, wanted: Wanted) -> Response {
+  database.write(request, caller, (state, tx) => {
+    http.json_of(200, show_page(edit state, tx, front_page, wanted))
+  })
+}
+
+fn show_replies(caller: SignedIn<Text>, request: Request, id: Str, wanted: Wanted) -> Response {
+  database.write(request, caller, (state, tx) => {
+    _ = state.post(id)
+    http.json_of(200, show_page(edit state, tx, id, wanted))
+  })
 }

@@ -1,5 +1,7 @@
 import server/scenarios { TestClient, day, move_clock }
-import ./helpers { counts_of, each_text, read_and_vote, sign_up, with_server, write_post }
+import ./helpers {
+  counts_of, each_text, read_and_vote, sign_up, with_server, write_post, write_reply,
+}
 
 with scenarios
 
@@ -72,5 +74,24 @@ test "a bad cursor or page size is refused" {
     ] {
       expect ann.post("/show/front-page?{query}", "").status() == 400
     }
+  })
+}
+
+test "replies are ranked under the post that they answer, and not on the front page" {
+  with_server(() => {
+    (ann, bo) = (sign_up("ann", [:cy, :en]), sign_up("bo", [:en]))
+    thread = write_post(ann, :en, "thread")
+    liked = write_reply(ann, thread, :cy, "cytuno")
+    _ = write_reply(bo, thread, :en, "newer")
+    _ = write_reply(ann, liked, :cy, "diolch")
+    read_and_vote(ann, liked)
+
+    expect front_page_of(bo) == ["thread"]
+    replies = bo.post("/show/posts/{thread}/replies", "")
+    expect each_text(replies, "posts", "text") == ["cytuno", "newer"]
+    expect each_text(replies, "posts", "parent") == [thread, thread]
+    expect replies.int_at("posts.0.replies") == 1 and replies.int_at("posts.1.replies") == 0
+    expect counts_of(bo, liked) == (1, 1)
+    expect bo.post("/show/posts/missing/replies", "").status() == 404
   })
 }

@@ -1,5 +1,5 @@
 import server/scenarios { kill, start, stored_rows }
-import ./helpers { post_body, sign_up, with_server }
+import ./helpers { post_body, sign_up, with_server, write_post, write_reply }
 
 with scenarios
 
@@ -26,5 +26,18 @@ test "a post has a language, and up to 4,000 characters that aren't all blank" {
 
     expect ann.post("/posts", `{"text":"Bore da"}`).status() == 400
     expect ann.post("/posts", `{"language":"fr","text":"Bonjour"}`).status() == 400
+  })
+}
+
+test "a reply answers a post that exists, up to 100 deep" {
+  with_server(() => {
+    ann = sign_up("ann", [:cy])
+    body = post_body(:cy, "Ie")
+    expect ann.post("/posts/missing/replies", body).status() == 404
+
+    var last = write_post(ann, :cy, "Bore da")
+    for _ in 0..100 { last = write_reply(ann, last, :cy, "Ie") }
+    refused = ann.post("/posts/{last}/replies", body)
+    expect refused.status() == 409 and refused.contains("too_deep")
   })
 }

@@ -29,11 +29,13 @@ fn Reception.of(post: Post, now: Moment) -> Reception {
 // `reception` is as it stood before this showing was counted.
 pub data ShownPost {
   id: Text,
+  parent: Text?,
   author: Text,
   posted: Moment,
   language: Language,
   can_read: Bool,
   text: Text,
+  replies: Int,
   voted: Bool,
   reception: Reception,
 }
@@ -48,11 +50,13 @@ pub fn show(edit state: State, resident_id: Str, id: Str, now: Moment) -> ShownP
   language = post.language
   shown = ShownPost {
     id,
+    parent: post.parent,
     author: state.name_of(post.author),
     posted: post.posted,
     language,
     can_read: reads.has(language),
     text: state.original(id),
+    replies: state.posts.all_by(it => it.rank).under(id).count(),
     voted: state.view(resident_id, id).has_voted,
     reception: Reception.of(post, now),
   }

@@ -14,20 +14,28 @@ pub type PostText = Text
   where not unicode.trim(it).is_empty() and it.char_count() <= 4_000,
     "must be 1 to 4,000 characters"
 
+// How many replies lead down to a post. The limit bounds what a translator is sent with one.
+pub type Depth = Int where 0 <= it <= 100
+
 // A post's text is kept apart from this row, which is saved again whenever its counts change.
 pub data Post {
   author: Text,
   language: Language,  // of the original
   posted: Moment,
+  parent: Text? = none,  // the post that it answers, unless it starts a thread
+  depth: Depth = 0,
   counts: Counts = Counts {},
 }
 
-pub data PostIndexes { author: store.Index<Text>, rank: store.Index<Int> }
+// A post is ranked among the other replies to its parent, or else under this in place of an id.
+pub const front_page = ""
+
+pub data PostIndexes { author: store.Index<Text>, rank: store.Index<(Text, Int)> }
 
 pub PostIndexes is store.Indexes<Text, Post> {
   fn add_keys(edit self, _id: Text, post: Post) {
     @author.add(post.author)
-    @rank.add(ranking.sort_key(post.counts, post.posted))
+    @rank.add((post.parent else front_page, ranking.sort_key(post.counts, post.posted)))
   }
 }
 
@@ -60,6 +68,16 @@ pub State is saved_state.Stored {
     })
 
     tx.guard_rule("a post keeps its true author, language and age", posts_are_fixed)
+
+    follows_parent = posts.all_changes(before.posts, (_, was, now) => match (was, now) {
+      (none, some(post)) => match post.parent {
+        some(parent) => before.posts.get(parent)?.depth == post.depth - 1
+        none => post.depth == 0
+      }
+      _ => true
+    })
+
+    tx.guard_rule("a reply is one step below a post that was already there", follows_parent)
 
     words_are_fixed = originals.all_old_rows(before.originals, _ => false)
     tx.guard_rule("an author's words never change", words_are_fixed)

@@ -93,3 +93,16 @@ test "only a post's reader can vote for it" {
   expect broken_rule("bo", state => put_view(edit state, "bo", view, counts))
     == "only a post's reader can vote for it"
 }
+
+test "a reply is one step below a post that was already there" {
+  reply = Post { ..post_by("bo"), parent: "p", depth: 1 }
+  expect broken_rule("bo", state => state.posts.put("q", reply)) is none
+  for bad in [
+    Post { ..reply, parent: "q" },
+    Post { ..reply, parent: none },
+    Post { ..reply, depth: 2 },
+  ] {
+    expect broken_rule("bo", state => state.posts.put("q", bad))
+      == "a reply is one step below a post that was already there"
+  }
+}
