@@ -50,3 +50,7 @@ pub fn each_text(reply: Reply, list: Str, field: Str) -> List<Text> {
 pub fn write_reply(author: TestClient, parent: Str, language: Language, text: Str) -> Text {
   author.post("/posts/{parent}/replies", post_body(language, text)).text_at("id")
 }
+
+pub fn state_languages(resident: TestClient, reads: List<Language>) {
+  expect resident.put("/me/languages", json.object().put("reads", reads).finish()).status() == 204
+}

@@ -15,6 +15,7 @@ import ./posting
 import ./showing
 import ./voting
 import ./lists
+import ./reading
 import ./state { database }
 
 fn add_routes(edit router: http.Router<Text>) {
@@ -23,6 +24,7 @@ fn add_routes(edit router: http.Router<Text>) {
   showing.add_routes(edit router)
   voting.add_routes(edit router)
   lists.add_routes(edit router)
+  reading.add_routes(edit router)
   router.health("/healthz", () => true)
 }
 

@@ -14,10 +14,14 @@ fn set_up_resident(name: Str) -> Customer {
   Customer { people: [resident], leavers: [(spare, spare.new_request("POST", "/logout", ""))] }
 }
 
-// Every resident may see every post, and its counts.
+// Every resident may see every post, and move its counts.
 test "each route keeps residents apart, but for the posts that they share" {
   set_time_limit(5m)
-  access_test.run(with_server, set_up_resident, [:shared("/show/*"), :shared("/posts/*")])
+  access_test.run(with_server, set_up_resident, [
+    :shared("/show/*"),
+    :shared("/posts/*"),
+    :shared_table("posts"),
+  ])
 }
 
 test "no sequence of requests breaks a rule" (seed: request_search.Seed) {

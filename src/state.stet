@@ -39,11 +39,21 @@ pub PostIndexes is store.Indexes<Text, Post> {
   }
 }
 
+pub data ViewIndexes { readable: store.Index<(Text, Text)> }  // by member id and language
+
+pub ViewIndexes is store.Indexes<(Text, Text), View> {
+  fn add_keys(edit self, key: (Text, Text), view: View) {
+    if view.cy is :readable { @readable.add((key.0, Language.cy.name)) }
+    if view.en is :readable { @readable.add((key.0, Language.en.name)) }
+  }
+}
+
 pub type State {
   pub residents: store.Table<Text, Resident> = store.Table(),  // by member id
   pub posts: store.Table<Text, Post, store.InMemory, PostIndexes> = store.Table(),
   pub originals: store.Table<Text, PostText> = store.Table(),  // by post id
-  pub views: store.Table<(Text, Text), View> = store.Table(),  // by member id and post id
+  // by member id and post id
+  pub views: store.Table<(Text, Text), View, store.InMemory, ViewIndexes> = store.Table(),
 }
 
 pub State is store.Tables
@@ -123,6 +133,13 @@ pub State is saved_state.Stored {
 
     tx.guard_rule("a showing only counts in a language that the resident reads", only_readable)
 
+    none_left_counting = residents.all_changes(before.residents, (id, _, _) => {
+      (after.can_read(id, :cy) or after.readable_showings(id, :cy) == 0)
+        and (after.can_read(id, :en) or after.readable_showings(id, :en) == 0)
+    })
+
+    tx.guard_rule("no showing still counts in a language that was dropped", none_left_counting)
+
     // A request may break this rule, and gets 409 with its message.
     tx.guard_rule(
       "a resident has at most 10,000 posts",
@@ -138,6 +155,10 @@ pub fn State.resident(self, id: Str) -> Resident {
 
 fn State.can_read(self, resident_id: Str, language: Language) -> Bool {
   @residents.get(resident_id) is some(resident) and resident.reads.has(language)
+}
+
+pub fn State.readable_showings(self, resident_id: Str, language: Language) -> Int {
+  @views.count_by(it => it.readable, (resident_id, language.name))
 }
 
 pub fn State.name_of(self, writer_id: Str) -> Text {

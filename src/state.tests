@@ -106,3 +106,12 @@ test "a reply is one step below a post that was already there" {
       == "a reply is one step below a post that was already there"
   }
 }
+
+test "no showing still counts in a language that was dropped" {
+  var before = forum(), tx = saved_state.fake_tx("ann", Moment.epoch())
+  put_view(edit before, "ann", View { post: "p", cy: :readable }, Counts { readers: 1 })
+  var after = copy before
+  after.residents.put("ann", Resident { name: "ann", reads: [:en] })
+  saved_state.run_rules(before, after, edit tx)
+  expect tx.broken_rule?.text() == "no showing still counts in a language that was dropped"
+}

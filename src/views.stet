@@ -25,7 +25,7 @@ pub fn View.showing(self, language: Language) -> Showing {
   }
 }
 
-fn View.with_showing(self, language: Language, showing: Showing) -> View {
+pub fn View.with_showing(self, language: Language, showing: Showing) -> View {
   match language {
     :cy => View { ..self, cy: showing }
     :en => View { ..self, en: showing }
@@ -36,6 +36,7 @@ pub fn View.after_showing(self, language: Language, reads: Languages) -> View {
   @with_showing(language, if reads.has(language) { :readable } else { :unreadable })
 }
 
+// A vote stands even if its voter later drops the language that they read the post in.
 pub fn View.is_reader(self) -> Bool { @cy is :readable or @en is :readable or @has_voted }
 
 // What this view adds to its post's counts.

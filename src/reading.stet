@@ -1,0 +1,59 @@
+// Changing which languages one reads. Dropping a language is taken to mean that the resident never
+// could read it, so what they were shown in it stops counting.
+import json { Json }
+import server/http { Request, Response, SignedIn }
+import server/rules
+import server/saved_state { Tx }
+import server/verbs { Verbs }
+import ./languages { Language, Languages }
+import ./state { database, Resident, State }
+
+pub fn add_routes(edit router: http.Router<Text>) {
+  router.write("PUT /me/languages", set_languages)
+}
+
+// Other writers wait for a change, so a long history is corrected this many views at a time.
+const views_per_change = 1_000
+
+// Marks up to `limit` of a resident's showings in this language as ones that they couldn't read.
+fn discount_showings(edit state: State, resident_id: Str, language: Language, limit: Int) {
+  counted = state.views.all_with_key(it => it.readable, (resident_id, language.name))
+  for (_, post_id) in counted.limit(limit).keys() {
+    state.edit_view(resident_id, post_id, view => view.with_showing(language, :unreadable))
+  }
+}
+
+// Corrects all but the last batch. If the server stops partway, the resident still has their old
+// languages, and sending the request again finishes the job.
+fn discount_backlog(caller: SignedIn<Text>, language: Language) {
+  while database.state().readable_showings(caller.id, language) > views_per_change {
+    database.change(caller, (state, tx) => {
+      discount_showings(edit state, tx.user_id, language, views_per_change)
+    })
+  }
+}
+
+fn save_languages(edit state: State, tx: Tx, reads: Languages) {
+  for language in Language.all {
+    if reads.has(language) { continue }
+    remaining = state.readable_showings(tx.user_id, language)
+    discount_showings(edit state, tx.user_id, language, remaining)
+  }
+
+  member = tx.members.get(tx.user_id) else panic("the store has just checked the caller")
+  state.residents.put(tx.user_id, Resident { name: member.name, reads })
+}
+
+data Stated is Json { reads: Languages }
+
+fn set_languages(caller: SignedIn<Text>, request: Request, stated: Stated) -> Response {
+  for language in Language.all {
+    if not stated.reads.has(language) { discount_backlog(caller, language) }
+  }
+
+  // A repeat has run the loop above again, so it has to run this too.
+  database.write(request, rules.caller(caller).ignore_idempotency_key(), (state, tx) => {
+    save_languages(edit state, tx, stated.reads)
+    http.empty(204)
+  })
+}
