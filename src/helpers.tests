@@ -4,7 +4,13 @@ import server/scenarios { Reply, TestClient, anonymous, as_user }
 import ./languages { Language }
 import ./main
 
-pub fn with_server(scene: fn()) { scenarios.run(main.main, scene) }
+pub fn with_server(scene: fn()) {
+  scenarios.run(
+    main.main,
+    settings: ["ADMIN_NAME=council", "ADMIN_PASSWORD=council password"],
+    scene,
+  )
+}
 
 fn credentials(name: Str) -> json.Writer {
   json.object().put("name", name).put("password", "{name} password")
@@ -17,6 +23,12 @@ pub fn sign_up(name: Str, reads: List<Language>) -> TestClient {
 
 pub fn sign_in(name: Str) -> TestClient {
   as_user(name).with_login(anonymous().post("/login", credentials(name).finish()))
+}
+
+pub fn appoint_translator(name: Str) -> TestClient {
+  translator = sign_up(name, [:cy, :en])
+  expect sign_in("council").put("/translators/{name}", "").status() == 204
+  translator
 }
 
 pub fn post_body(language: Language, text: Str) -> Text {

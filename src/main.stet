@@ -16,6 +16,7 @@ import ./showing
 import ./voting
 import ./lists
 import ./reading
+import ./roles
 import ./state { database }
 
 fn add_routes(edit router: http.Router<Text>) {
@@ -25,6 +26,7 @@ fn add_routes(edit router: http.Router<Text>) {
   voting.add_routes(edit router)
   lists.add_routes(edit router)
   reading.add_routes(edit router)
+  roles.add_routes(edit router)
   router.health("/healthz", () => true)
 }
 
@@ -40,12 +42,14 @@ fn main() {
 
   http_config = http.Config {
     max_body: 65_536,
-    logged_params: ["id"],  // The log shows each write's :id, so it mustn't be a secret.
+    staff_role: roles.admin,
+    logged_params: ["name"],  // Not :id, or the log would say who read and voted for which post.
   }
 
   // Check the settings first, since opening the data may upgrade it, and that can't be undone.
   http_config.validate(host)
   with saved_state.Store = database.open() {
+    members.add_admin_from_env("ADMIN_NAME", "ADMIN_PASSWORD", database, role: roles.admin)
     cores.each(config.core_count(port), _ => {
       http.serve(
         host,

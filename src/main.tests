@@ -11,7 +11,12 @@ fn set_up_resident(name: Str) -> Customer {
   id = write_post(resident, :cy, "Bore da gan {name}")
   _ = open_post(resident, id)
   _ = vote_for(resident, id)
-  Customer { people: [resident], leavers: [(spare, spare.new_request("POST", "/logout", ""))] }
+  Customer {
+    people: [resident],
+    staff: [helpers.sign_in("council"), helpers.appoint_translator("{name}_translator")],
+    staff_only: ["/translators/*"],
+    leavers: [(spare, spare.new_request("POST", "/logout", ""))],
+  }
 }
 
 // Every resident may see every post, and move its counts.
