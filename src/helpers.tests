@@ -66,3 +66,7 @@ pub fn write_reply(author: TestClient, parent: Str, language: Language, text: St
 pub fn state_languages(resident: TestClient, reads: List<Language>) {
   expect resident.put("/me/languages", json.object().put("reads", reads).finish()).status() == 204
 }
+
+pub fn put_translation(translator: TestClient, id: Str, language: Language, text: Str) -> Reply {
+  translator.put("/posts/{id}/translation", post_body(language, text))
+}

@@ -4,6 +4,7 @@ import json { Json }
 import server/http { Request, Response, SignedIn }
 import server/saved_state { Tx }
 import server/verbs { Verbs }
+import ./languages { Language }
 import ./showing { ShownPost }
 import ./state { database, front_page, State }
 import ./views { PageOfVisit, View }
@@ -14,7 +15,7 @@ pub fn add_routes(edit router: http.Router<Text>) {
 }
 
 type PageSize = Int where 1 <= it <= 100
-data Wanted is http.Query { from: Text? = none, limit: PageSize = 20 }
+data Wanted is http.Query { from: Text? = none, limit: PageSize = 20, language: Language? = none }
 
 data Listing { posts: List<ShownPost>, next: Text? }
 Listing is Json { writes_null = true }
@@ -54,7 +55,7 @@ fn show_page(edit state: State, tx: Tx, parent: Str, wanted: Wanted) -> Listing 
 
   var posts = List<ShownPost>()
   for id in page.items {
-    posts.push(showing.show(edit state, tx.user_id, id, tx.now))
+    posts.push(showing.show(edit state, tx.user_id, id, wanted.language, tx.now))
     state.edit_view(tx.user_id, id, view => View { ..view, last_listed: place })
   }
 

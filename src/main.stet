@@ -18,6 +18,7 @@ import ./lists
 import ./reading
 import ./roles
 import ./state { database }
+import ./translating
 
 fn add_routes(edit router: http.Router<Text>) {
   accounts.add_routes(edit router)
@@ -27,6 +28,7 @@ fn add_routes(edit router: http.Router<Text>) {
   lists.add_routes(edit router)
   reading.add_routes(edit router)
   roles.add_routes(edit router)
+  translating.add_routes(edit router)
   router.health("/healthz", () => true)
 }
 
@@ -41,7 +43,7 @@ fn main() {
   port = settings.port("PORT") else 8080
 
   http_config = http.Config {
-    max_body: 65_536,
+    max_body: 131_072,  // enough for the longest translation, with every character escaped
     staff_role: roles.admin,
     logged_params: ["name"],  // Not :id, or the log would say who read and voted for which post.
   }

@@ -11,10 +11,14 @@ fn set_up_resident(name: Str) -> Customer {
   id = write_post(resident, :cy, "Bore da gan {name}")
   _ = open_post(resident, id)
   _ = vote_for(resident, id)
+  translator = helpers.appoint_translator("{name}_translator")
+  _ = helpers.put_translation(translator, id, :en, "Good morning from {name}")
+  _ = helpers.write_reply(resident, id, :en, "Hello from {name}")
+  helpers.state_languages(resident, [:en, :cy])
   Customer {
     people: [resident],
-    staff: [helpers.sign_in("council"), helpers.appoint_translator("{name}_translator")],
-    staff_only: ["/translators/*"],
+    staff: [helpers.sign_in("council"), translator],
+    staff_only: ["/translators/*", "/posts/:id/translation"],
     leavers: [(spare, spare.new_request("POST", "/logout", ""))],
   }
 }

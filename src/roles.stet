@@ -9,6 +9,8 @@ const resident = 0
 pub const translator = 1
 pub const admin = 2
 
+pub type Translator = verbs.HasRole<Text, translator>
+
 pub fn add_routes(edit router: http.Router<Text>) {
   router.write("PUT /translators/:name", appoint)
   router.write("DELETE /translators/:name", dismiss)

@@ -3,7 +3,7 @@
 import json { Json }
 import server/http { Request, Response, SignedIn }
 import server/verbs { Verbs }
-import ./languages { Language }
+import ./languages { Language, Languages }
 import ./ranking
 import ./state { database, Post, State }
 import ./views { Showing }
@@ -32,9 +32,11 @@ pub data ShownPost {
   parent: Text?,
   author: Text,
   posted: Moment,
-  language: Language,
+  is_translated: Bool,
+  language: Language,  // of this version
   can_read: Bool,
   text: Text,
+  translator: Text?,
   replies: Int,
   voted: Bool,
   reception: Reception,
@@ -42,20 +44,39 @@ pub data ShownPost {
 
 pub ShownPost is Json { writes_null = true }
 
+// Chooses a version: the one that was asked for, or else one that the resident reads. The original
+// is shown if it would do as well.
+fn language_to_show(post: Post, reads: Languages, asked: Language?) -> Language {
+  claim result == post.language or post.is_translated
+  claim if asked is none and (post.is_translated or reads.has(post.language)) { reads.has(result) }
+
+  if not post.is_translated { return post.language }
+  asked else if reads.has(post.language) { post.language } else { post.language.other() }
+}
+
 // Returns a post as a resident is to see it, and records that they have. It's the only way that a
 // post's text reaches a reader.
-pub fn show(edit state: State, resident_id: Str, id: Str, now: Moment) -> ShownPost {
+pub fn show(
+  edit state: State,
+  resident_id: Str,
+  id: Str,
+  asked: Language?,
+  now: Moment,
+) -> ShownPost {
   reads = state.resident(resident_id).reads
   post = state.post(id)
-  language = post.language
+  language = language_to_show(post, reads, asked)
+  version = state.version(id, language)
   shown = ShownPost {
     id,
     parent: post.parent,
     author: state.name_of(post.author),
     posted: post.posted,
+    is_translated: post.is_translated,
     language,
     can_read: reads.has(language),
-    text: state.original(id),
+    text: version.text,
+    translator: version.translator,
     replies: state.posts.all_by(it => it.rank).under(id).count(),
     voted: state.view(resident_id, id).has_voted,
     reception: Reception.of(post, now),
@@ -65,9 +86,11 @@ pub fn show(edit state: State, resident_id: Str, id: Str, now: Moment) -> ShownP
   shown
 }
 
-fn show_post(caller: SignedIn<Text>, request: Request, id: Str) -> Response {
+data Asked is http.Query { language: Language? = none }
+
+fn show_post(caller: SignedIn<Text>, request: Request, id: Str, asked: Asked) -> Response {
   database.write(request, caller, (state, tx) => {
-    http.json_of(200, show(edit state, tx.user_id, id, tx.now))
+    http.json_of(200, show(edit state, tx.user_id, id, asked.language, tx.now))
   })
 }
 

@@ -6,6 +6,7 @@ import server/saved_state { Tx }
 import server/store
 import ./languages { Language, Languages }
 import ./ranking { Counts }
+import ./roles
 import ./views { View }
 
 pub data Resident { name: Text, reads: Languages }
@@ -13,6 +14,13 @@ pub data Resident { name: Text, reads: Languages }
 pub type PostText = Text
   where not unicode.trim(it).is_empty() and it.char_count() <= 4_000,
     "must be 1 to 4,000 characters"
+
+// A translation may need more words than its original.
+pub type TranslationText = Text
+  where not unicode.trim(it).is_empty() and it.char_count() <= 8_000,
+    "must be 1 to 8,000 characters"
+
+pub data Translation { translator: Text, text: TranslationText }
 
 // How many replies lead down to a post. The limit bounds what a translator is sent with one.
 pub type Depth = Int where 0 <= it <= 100
@@ -24,7 +32,12 @@ pub data Post {
   posted: Moment,
   parent: Text? = none,  // the post that it answers, unless it starts a thread
   depth: Depth = 0,
-  counts: Counts = Counts {},
+  is_translated: Bool = false,
+  counts: Counts = Counts {},  // for both versions together
+}
+
+pub fn Post.has_version(self, language: Language) -> Bool {
+  language == @language or @is_translated
 }
 
 // A post is ranked among the other replies to its parent, or else under this in place of an id.
@@ -51,7 +64,8 @@ pub ViewIndexes is store.Indexes<(Text, Text), View> {
 pub type State {
   pub residents: store.Table<Text, Resident> = store.Table(),  // by member id
   pub posts: store.Table<Text, Post, store.InMemory, PostIndexes> = store.Table(),
-  pub originals: store.Table<Text, PostText> = store.Table(),  // by post id
+  pub originals: store.Table<Text, PostText> = store.Table(),        // by post id
+  pub translations: store.Table<Text, Translation> = store.Table(),  // by post id
   // by member id and post id
   pub views: store.Table<(Text, Text), View, store.InMemory, ViewIndexes> = store.Table(),
 }
@@ -66,14 +80,15 @@ pub State is saved_state.Stored {
   // This runs after every change, whichever route made it. If a rule is broken, nothing is saved.
   fn rules(before: State, after: State, edit tx: Tx) {
     // A new table won't compile until it's listed here.
-    State { residents, posts, originals, views } = after
+    State { residents, posts, originals, translations, views } = after
 
     own_languages = residents.all_changes(before.residents, (id, _, _) => id == tx.user_id)
     tx.guard_rule("only a resident can state their own languages", own_languages)
 
     posts_are_fixed = posts.all_changes(before.posts, (_, was, now) => match (was, now) {
       (none, some(post)) => post.author == tx.user_id and post.posted == tx.now
-      (some(earlier), some(post)) => post == Post { ..earlier, counts: post.counts }
+      (some(earlier), some(post)) => post
+        == Post { ..earlier, counts: post.counts, is_translated: post.is_translated }
       (_, none) => false
     })
 
@@ -91,6 +106,22 @@ pub State is saved_state.Stored {
 
     words_are_fixed = originals.all_old_rows(before.originals, _ => false)
     tx.guard_rule("an author's words never change", words_are_fixed)
+
+    by_translator = translations.all_changes(before.translations, (_, _, now) => {
+      tx.role >= roles.translator and now?.translator == tx.user_id
+    })
+
+    tx.guard_rule("only a translator translates, under their own name", by_translator)
+
+    marks_are_true = posts.all_changes(before.posts, (id, was, now) => {
+      (was?.is_translated else false) == now?.is_translated
+        or (now?.is_translated == true and translations.has(id))
+    })
+      and translations.all_changes(
+        before.translations,
+        (id, _, _) => posts.get(id)?.is_translated == true,
+      )
+    tx.guard_rule("a post is marked as translated when it has a translation", marks_are_true)
 
     // The rules on views make a post's counts the numbers of different residents who read it, and
     // who voted for it.
@@ -153,7 +184,7 @@ pub fn State.resident(self, id: Str) -> Resident {
   @residents.get(id) else fail error.conflict("State your languages first.", code: "no_languages")
 }
 
-fn State.can_read(self, resident_id: Str, language: Language) -> Bool {
+pub fn State.can_read(self, resident_id: Str, language: Language) -> Bool {
   @residents.get(resident_id) is some(resident) and resident.reads.has(language)
 }
 
@@ -167,8 +198,17 @@ pub fn State.name_of(self, writer_id: Str) -> Text {
 
 pub fn State.post(self, id: Str) -> Post { error.found(@posts.get(id)) }
 
-pub fn State.original(self, post_id: Str) -> Text {
-  @originals.get(post_id) else panic("a post is saved along with its text")
+// `translator` is a name, and is none for an original.
+pub data Version { text: Text, translator: Text? }
+
+pub fn State.version(self, post_id: Str, language: Language) -> Version {
+  if language == @post(post_id).language {
+    text = @originals.get(post_id) else panic("a post is saved along with its text")
+    return Version { text, translator: none }
+  }
+
+  translation = @translations.get(post_id) else panic("callers ask for a version that exists")
+  Version { text: translation.text, translator: @name_of(translation.translator) }
 }
 
 pub fn State.view(self, resident_id: Str, post_id: Str) -> View {

@@ -13,10 +13,11 @@ fn forum() -> State {
   state
 }
 
-// Returns the name of the rule that `user_id` would break by making this edit.
+// Returns the name of the rule that `user_id` would break by making this edit. Tom is a translator.
 fn broken_rule(user_id: Str, make_edit: fn(edit State)) -> Text? {
   before = forum()
-  var after = copy before, tx = saved_state.fake_tx(user_id, Moment.epoch())
+  role = if user_id == "tom" { roles.translator } else { 0 }
+  var after = copy before, tx = saved_state.fake_tx(user_id, Moment.epoch(), role)
   make_edit(edit after)
   saved_state.run_rules(before, after, edit tx)
   tx.broken_rule.map(broken => "{broken.text()}")
@@ -114,4 +115,30 @@ test "no showing still counts in a language that was dropped" {
   after.residents.put("ann", Resident { name: "ann", reads: [:en] })
   saved_state.run_rules(before, after, edit tx)
   expect tx.broken_rule?.text() == "no showing still counts in a language that was dropped"
+}
+
+fn put_translation(edit state: State, translator: Str) {
+  state.translations.put("p", Translation { translator, text: "Good morning" })
+}
+
+fn mark_translated(edit state: State) {
+  state.posts.put("p", Post { ..post_by("ann"), is_translated: true })
+}
+
+fn translate(edit state: State, translator: Str) {
+  put_translation(edit state, translator)
+  mark_translated(edit state)
+}
+
+test "only a translator translates, under their own name" {
+  rule = "only a translator translates, under their own name"
+  expect broken_rule("tom", state => translate(edit state, "tom")) is none
+  expect broken_rule("tom", state => translate(edit state, "bo")) == rule
+  expect broken_rule("bo", state => translate(edit state, "bo")) == rule
+}
+
+test "a post is marked as translated when it has a translation" {
+  rule = "a post is marked as translated when it has a translation"
+  expect broken_rule("tom", state => put_translation(edit state, "tom")) == rule
+  expect broken_rule("tom", state => mark_translated(edit state)) == rule
 }

@@ -1,0 +1,36 @@
+// Adding a post's other version, or correcting it.
+import error
+import json { Json }
+import server/http { Request, Response }
+import server/verbs { Verbs }
+import ./languages { Language }
+import ./roles { Translator }
+import ./state { database, Post, State, Translation, TranslationText }
+
+pub fn add_routes(edit router: http.Router<Text>) {
+  router.write("PUT /posts/:id/translation", translate)
+}
+
+// `language` is the one that the text is in, which catches a translation sent to the wrong post.
+data NewTranslation is Json { language: Language, text: TranslationText }
+
+fn save_translation(edit state: State, translator_id: Str, post_id: Str, new: NewTranslation) {
+  if not Language.all.all(language => state.can_read(translator_id, language)) {
+    fail error.forbidden("A translator has to read both languages.", code: "not_bilingual")
+  }
+
+  post = state.post(post_id)
+  if new.language == post.language {
+    fail error.conflict("The post was written in that language.", code: "same_language")
+  }
+
+  state.translations.put(post_id, Translation { translator: translator_id, text: new.text })
+  state.posts.put(post_id, Post { ..post, is_translated: true })
+}
+
+fn translate(by: Translator, request: Request, id: Str, new: NewTranslation) -> Response {
+  database.write(request, by.caller, (state, tx) => {
+    save_translation(edit state, tx.user_id, id, new)
+    http.empty(204)
+  })
+}
