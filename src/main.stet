@@ -17,6 +17,7 @@ import ./voting
 import ./lists
 import ./reading
 import ./roles
+import ./queue
 import ./state { database }
 import ./translating
 
@@ -29,6 +30,7 @@ fn add_routes(edit router: http.Router<Text>) {
   reading.add_routes(edit router)
   roles.add_routes(edit router)
   translating.add_routes(edit router)
+  queue.add_routes(edit router)
   router.health("/healthz", () => true)
 }
 

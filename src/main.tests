@@ -18,7 +18,7 @@ fn set_up_resident(name: Str) -> Customer {
   Customer {
     people: [resident],
     staff: [helpers.sign_in("council"), translator],
-    staff_only: ["/translators/*", "/posts/:id/translation"],
+    staff_only: ["/translators/*", "/posts/:id/translation", "/translation-queue"],
     leavers: [(spare, spare.new_request("POST", "/logout", ""))],
   }
 }

@@ -11,6 +11,15 @@ import ./views { View }
 
 pub data Resident { name: Text, reads: Languages }
 
+pub data ResidentIndexes { cannot_read: store.Index<Text> }
+
+pub ResidentIndexes is store.Indexes<Text, Resident> {
+  fn add_keys(edit self, _id: Text, resident: Resident) {
+    if not resident.reads.has(:cy) { @cannot_read.add(Language.cy.name) }
+    if not resident.reads.has(:en) { @cannot_read.add(Language.en.name) }
+  }
+}
+
 pub type PostText = Text
   where not unicode.trim(it).is_empty() and it.char_count() <= 4_000,
     "must be 1 to 4,000 characters"
@@ -43,12 +52,19 @@ pub fn Post.has_version(self, language: Language) -> Bool {
 // A post is ranked among the other replies to its parent, or else under this in place of an id.
 pub const front_page = ""
 
-pub data PostIndexes { author: store.Index<Text>, rank: store.Index<(Text, Int)> }
+pub data PostIndexes {
+  author: store.Index<Text>,
+  rank: store.Index<(Text, Int)>,                  // by parent and sort key
+  untranslated: store.Index<(Text, Int, Moment)>,  // by language, approval and time of posting
+}
 
 pub PostIndexes is store.Indexes<Text, Post> {
   fn add_keys(edit self, _id: Text, post: Post) {
     @author.add(post.author)
     @rank.add((post.parent else front_page, ranking.sort_key(post.counts, post.posted)))
+    if not post.is_translated {
+      @untranslated.add((post.language.name, post.counts.approval(), post.posted))
+    }
   }
 }
 
@@ -62,7 +78,8 @@ pub ViewIndexes is store.Indexes<(Text, Text), View> {
 }
 
 pub type State {
-  pub residents: store.Table<Text, Resident> = store.Table(),  // by member id
+  // by member id
+  pub residents: store.Table<Text, Resident, store.InMemory, ResidentIndexes> = store.Table(),
   pub posts: store.Table<Text, Post, store.InMemory, PostIndexes> = store.Table(),
   pub originals: store.Table<Text, PostText> = store.Table(),        // by post id
   pub translations: store.Table<Text, Translation> = store.Table(),  // by post id

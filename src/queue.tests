@@ -1,0 +1,80 @@
+import server/scenarios { TestClient }
+import ./helpers {
+  appoint_translator, counts_of, each_text, put_translation, read_and_vote, sign_up,
+  state_languages, with_server, write_post, write_reply,
+}
+
+with scenarios
+
+fn queue_of(translator: TestClient) -> List<Text> {
+  each_text(translator.get("/translation-queue"), "entries", "post.text")
+}
+
+test "the queue is led by promising posts that many residents can't read" {
+  with_server(() => {
+    (ann, tom) = (sign_up("ann", [:cy]), appoint_translator("tom"))
+    english_readers = List.filled_by(3, i => sign_up("english{i}", [:en]))
+    welsh = write_post(ann, :cy, "poblogaidd")
+    english = write_post(tom, :en, "popular")
+    _ = write_post(ann, :cy, "newydd")
+    read_and_vote(ann, welsh)
+    for resident in english_readers { read_and_vote(resident, english) }
+
+    // The English post is better liked, but only Ann is missing it.
+    expect queue_of(tom) == ["poblogaidd", "popular", "newydd"]
+    queue = tom.get("/translation-queue")
+    expect queue.text_at("entries.0.into") == "en" and queue.int_at("entries.0.locked_out") == 3
+    expect queue.int_at("entries.0.priority") == 600_000
+    expect queue.int_at("entries.1.priority") == 428_571
+
+    state_languages(ann, [:cy, :en])
+    expect queue_of(tom) == ["poblogaidd", "newydd", "popular"]
+    _ = put_translation(tom, welsh, :en, "popular too")
+    expect queue_of(tom) == ["newydd", "popular"]
+  })
+}
+
+test "a reply comes with all that it answers, marked where that needs translating too" {
+  with_server(() => {
+    (bo, tom) = (sign_up("bo", [:en]), appoint_translator("tom"))
+    thread = write_post(tom, :cy, "pwnc")
+    question = write_reply(bo, thread, :en, "question")
+    _ = write_reply(bo, question, :en, "aside")
+    answer = write_reply(tom, question, :cy, "ateb")
+    read_and_vote(tom, write_reply(tom, answer, :cy, "ac eto"))
+    _ = put_translation(tom, thread, :en, "topic")
+
+    queue = tom.get("/translation-queue")
+    expect queue.text_at("entries.0.post.text") == "ac eto"
+    expect each_text(queue, "entries.0.context", "text") == ["pwnc", "question", "ateb"]
+    expect queue.text_at("entries.0.context.0.translation") == "topic"
+    expect List.filled_by(3, i => queue.json_at("entries.0.context.{i}.needs_translation"))
+      == ["false", "false", "true"]
+  })
+}
+
+test "only translators see the queue, and it counts as no showing" {
+  with_server(() => {
+    (ann, tom) = (sign_up("ann", [:cy, :en]), appoint_translator("tom"))
+    expect queue_of(tom) == []
+    id = write_post(ann, :cy, "Bore da")
+    expect ann.get("/translation-queue").status() == 403
+    expect queue_of(tom) == ["Bore da"] and counts_of(tom, id) == (0, 0)
+  })
+}
+
+test "the queue comes in pages" {
+  with_server(() => {
+    tom = appoint_translator("tom")
+    for (language, text) in [(Language.cy, "a"), (:en, "b"), (:cy, "c")] {
+      _ = write_post(tom, language, text)
+    }
+
+    first = tom.get("/translation-queue?limit=2")
+    expect each_text(first, "entries", "post.text") == ["c", "b"] and first.int_at("next") == 2
+    last = tom.get("/translation-queue?limit=1&from=2")
+    expect each_text(last, "entries", "post.text") == ["a"] and last.json_at("next") == "null"
+    expect tom.get("/translation-queue?from=4294967295").int_at("entries.size") == 0
+    expect tom.get("/translation-queue?from=-1").status() == 400
+  })
+}
