@@ -1,41 +1,143 @@
-// A check of the built server, for what a simulation can't show: real sockets and files.
+// A check of the built server at the largest sizes that it allows, on real sockets and files.
 //
 // This runs in an empty folder, with the program's path in PROGRAM, a free port in PORT, and its
 // address in URL.
 import exec
-import json { Json }
+import json
 import settings
+import tasks
 import unix
 import web
 
-data Join is Json { name: Text, password: Text, reads: List<Text> }
-data Joined is Json { token: Text }
-data Profile is Json { reads: List<Text> }
+const most_posts = 10_000
+const deepest_reply = 100
+const largest_page = 100
+const password = "a long password"
 
 // Starts the server, and waits until it says that it's ready.
 fn start() -> exec.Child {
   program = settings.program("PROGRAM") else panic("PROGRAM isn't set")
-  options = exec.Start { output: :pipe, error: :inherit, overrides: exec.any_environment() }
+  options = exec.Start {
+    output: :pipe,
+    error: :inherit,
+    overrides: exec.any_environment(),
+    settings: [
+      exec.EnvVar { name: "ADMIN_NAME", value: "council" },
+      exec.EnvVar { name: "ADMIN_PASSWORD", value: password },
+    ],
+  }
+
   :started(server) = exec.start(program, options) else panic("the server didn't start")
   if Exec.stream(server, :output)?.next() is none { panic("the server didn't start") }
   server
 }
 
-fn main() {
-  url = settings.url("URL") else panic("URL isn't set")
-  var api = web.Client { site: web.site(url) }, server = start()
-  form = Join { name: "ann", password: "a long password", reads: ["cy"] }
-  token = api.post_json<Joined>("/join", json.encode(form)).token
-  api.auth = web.bearer_from_secret(copy token, url)
+fn check(holds: Bool, what: Str) {
+  if not holds { panic("expected that {what}") }
+}
 
-  // The resident is really on the disk.
+// Fails unless the server answers with a 2xx status. An empty reply is read as null.
+fn call(api: web.Client, method: Str, path: Url, body: Str = "") -> json.Doc {
+  reply = api.request(path, web.Request { method, body: :bytes("application/json", body) })
+  json.parse(if reply.body.is_empty() { "null".bytes } else { reply.body[..] })
+}
+
+fn sign_in(path: Url, form: Str) -> web.Client {
+  url = settings.url("URL") else panic("URL isn't set")
+  guest = web.Client { site: web.site(url) }
+  token = call(guest, "POST", path, form).at("token").text()
+  web.Client { ..guest, auth: web.bearer_from_secret(copy token, url) }
+}
+
+fn credentials(name: Str) -> json.Writer {
+  json.object().put("name", name).put("password", password)
+}
+
+fn join(name: Str) -> web.Client {
+  reads: List<Text> = ["cy", "en"]
+  sign_in("/join", credentials(name).put("reads", reads).finish())
+}
+
+// Each character is sent in its longest form, as an escaped pair.
+fn longest_body(language: Str, characters: Int) -> Text {
+  `{"language":"` + language + `","text":"` + `\ud83d\udc09`.repeat(characters) + `"}`
+}
+
+fn readers_of(api: web.Client, id: Str) -> Int {
+  call(api, "GET", "/posts/{id}/reception").at("reception").at("readers").int()
+}
+
+// Returns the first post's id.
+fn write_longest_thread(translator: web.Client) -> Text {
+  var ids = List<Text>()
+  for _ in 0..=deepest_reply {
+    path: Url = if ids.last() is some(parent) { "/posts/{parent}/replies" } else { "/posts" }
+    ids.push(call(translator, "POST", path, longest_body("cy", 4_000)).at("id").text())
+  }
+
+  for id in ids[..deepest_reply] {
+    _ = call(translator, "PUT", "/posts/{id}/translation", longest_body("en", 8_000))
+  }
+
+  // The last reply is the newest post that's waiting, and its context alone fills the queue's page.
+  queue = call(translator, "GET", "/translation-queue?limit={largest_page}")
+  check(queue.at("entries").items().count() == 1, "the page ends early")
+  check(queue.at("next").int() == 1, "the next page follows it")
+  check(
+    queue.at("entries").item(0).at("context").items().count() == deepest_reply,
+    "it has its context",
+  )
+  ids[0]
+}
+
+fn write_most_posts(author: web.Client) {
+  writers = 50
+  _ = tasks.map_index(writers, _ => {
+    for _ in 0..most_posts / writers {
+      _ = call(author, "POST", "/posts", `{"language":"cy","text":"Bore da"}`)
+    }
+  })
+}
+
+// Returns the ids on every page of the front page.
+fn read_everything(reader: web.Client) -> List<Text> {
+  var ids = List<Text>(), from = ""
+  loop {
+    page = call(reader, "POST", "/show/front-page?limit={largest_page}&from={from}")
+    for post in page.at("posts").items() { ids.push(post.at("id").text()) }
+    from = page.at("next").opt_text() else return ids
+  }
+}
+
+fn main() {
+  var server = start()
+  (ann, tom) = (join("ann"), join("tom"))
+  _ = call(sign_in("/login", credentials("council").finish()), "PUT", "/translators/tom")
+  write_most_posts(ann)
+
+  last_page =
+    call(tom, "GET", "/translation-queue?from={most_posts - largest_page}&limit={largest_page}")
+  check(last_page.at("entries").items().count() == largest_page, "the queue has every post")
+  thread = write_longest_thread(tom)
+
+  ids = read_everything(ann)
+  check(ids.size == most_posts + 1 and Set.of(ids).size == ids.size, "each thread is shown once")
+  _ = read_everything(tom)
+  _ = call(tom, "PUT", "/posts/{thread}/vote")
+
+  // This is corrected in several changes.
+  _ = call(ann, "PUT", "/me/languages", `{"reads":["en"]}`)
+
   _ = exec.stop(server, :kill, 0s)
   server = start()
-  if api.get_json<Profile>("/me").reads != ["cy"] { panic("the resident is lost") }
+  for id in ids {
+    check(readers_of(ann, id) == 1, "only Tom still counts as a reader")
+  }
+
+  leader = call(ann, "POST", "/show/front-page").at("posts").item(0).at("id").text()
+  check(leader == thread, "the vote is on the disk")
 
   // On Windows, :term is a kill.
   stopped = exec.stop(server, :term, 10s)
-  if stopped is not :exited(0) and Process.system() is not :windows {
-    panic("the server didn't stop cleanly")
-  }
+  check(stopped is :exited(0) or Process.system() is :windows, "the server stops cleanly")
 }
