@@ -95,23 +95,28 @@ pub State is saved_state.Stored {
   keeps_members = true
 
   // This runs after every change, whichever route made it. If a rule is broken, nothing is saved.
+  // Those with a `proved require` are also proved for every route.
   fn rules(before: State, after: State, edit tx: Tx) {
     // A new table won't compile until it's listed here.
     State { residents, posts, originals, translations, views } = after
 
     own_languages = residents.all_changes(before.residents, (id, _, _) => id == tx.user_id)
-    tx.guard_rule("only a resident can state their own languages", own_languages)
+    kept_own_languages =
+      tx.keeps_rule("only a resident can state their own languages", own_languages)
+    proved require kept_own_languages
 
-    posts_are_fixed = posts.all_changes(before.posts, (_, was, now) => match (was, now) {
+    posts_are_fixed = posts.all_changes(before.posts, (_, was, next) => match (was, next) {
       (none, some(post)) => post.author == tx.user_id and post.posted == tx.now
       (some(earlier), some(post)) => post
         == Post { ..earlier, counts: post.counts, is_translated: post.is_translated }
       (_, none) => false
     })
 
-    tx.guard_rule("a post keeps its true author, language and age", posts_are_fixed)
+    kept_posts_are_fixed =
+      tx.keeps_rule("a post keeps its true author, language and age", posts_are_fixed)
+    proved require kept_posts_are_fixed
 
-    follows_parent = posts.all_changes(before.posts, (_, was, now) => match (was, now) {
+    follows_parent = posts.all_changes(before.posts, (_, was, next) => match (was, next) {
       (none, some(post)) => match post.parent {
         some(parent) => before.posts.get(parent)?.depth == post.depth - 1
         none => post.depth == 0
@@ -119,34 +124,41 @@ pub State is saved_state.Stored {
       _ => true
     })
 
-    tx.guard_rule("a reply is one step below a post that was already there", follows_parent)
+    kept_follows_parent =
+      tx.keeps_rule("a reply is one step below a post that was already there", follows_parent)
+    proved require kept_follows_parent
 
     words_are_fixed = originals.all_old_rows(before.originals, _ => false)
-    tx.guard_rule("an author's words never change", words_are_fixed)
+    kept_words_are_fixed = tx.keeps_rule("an author's words never change", words_are_fixed)
+    proved require kept_words_are_fixed
 
-    by_translator = translations.all_changes(before.translations, (_, _, now) => {
-      tx.role >= roles.translator and now?.translator == tx.user_id
+    by_translator = translations.all_changes(before.translations, (_, _, next) => {
+      tx.role >= roles.translator and next?.translator == tx.user_id
     })
 
     tx.guard_rule("only a translator translates, under their own name", by_translator)
 
-    marks_are_true = posts.all_changes(before.posts, (id, was, now) => {
-      (was?.is_translated else false) == now?.is_translated
-        or (now?.is_translated == true and translations.has(id))
+    marks_are_true = posts.all_changes(before.posts, (id, was, next) => {
+      (was?.is_translated else false) == next?.is_translated
+        or (next?.is_translated == true and translations.has(id))
     })
       and translations.all_changes(
         before.translations,
         (id, _, _) => posts.get(id)?.is_translated == true,
       )
-    tx.guard_rule("a post is marked as translated when it has a translation", marks_are_true)
+    kept_marks_are_true =
+      tx.keeps_rule("a post is marked as translated when it has a translation", marks_are_true)
+    proved require kept_marks_are_true
 
     // The rules on views make a post's counts the numbers of different residents who read it, and
     // who voted for it.
-    own_views = views.all_changes(before.views, ((resident_id, post_id), _, now) => {
-      resident_id == tx.user_id and now?.post == post_id
+    own_views = views.all_changes(before.views, ((resident_id, post_id), _, next) => {
+      resident_id == tx.user_id and next?.post == post_id
     })
 
-    tx.guard_rule("a resident has one view of a post, and only they can change it", own_views)
+    kept_own_views =
+      tx.keeps_rule("a resident has one view of a post, and only they can change it", own_views)
+    proved require kept_own_views
 
     readers_add_up = views.totals_match(
       before.views,
@@ -156,7 +168,9 @@ pub State is saved_state.Stored {
       totals_before: before.posts,
       total: post => post.counts.readers,
     )
-    tx.guard_rule("a post's readers are counted from its views", readers_add_up)
+    kept_readers_add_up =
+      tx.keeps_rule("a post's readers are counted from its views", readers_add_up)
+    proved require kept_readers_add_up
 
     votes_add_up = views.totals_match(
       before.views,
@@ -166,20 +180,26 @@ pub State is saved_state.Stored {
       totals_before: before.posts,
       total: post => post.counts.votes,
     )
-    tx.guard_rule("a post's votes are counted from its views", votes_add_up)
+    kept_votes_add_up = tx.keeps_rule("a post's votes are counted from its views", votes_add_up)
+    proved require kept_votes_add_up
 
-    only_readers_vote = views.all_changes(before.views, (_, was, now) => {
-      now?.has_voted != true or (was is some(earlier) and earlier.is_reader())
+    only_readers_vote = views.all_changes(before.views, (_, was, next) => {
+      next?.has_voted != true or (was is some(earlier) and earlier.is_reader())
     })
 
-    tx.guard_rule("only a post's reader can vote for it", only_readers_vote)
+    kept_only_readers_vote =
+      tx.keeps_rule("only a post's reader can vote for it", only_readers_vote)
+    proved require kept_only_readers_vote
 
-    only_readable = views.all_changes(before.views, ((resident_id, _), _, now) => {
-      (now?.cy != :readable or after.can_read(resident_id, :cy))
-        and (now?.en != :readable or after.can_read(resident_id, :en))
+    // This one is about showings that start to count, and the next about those that already do.
+    only_readable = views.all_changes(before.views, ((resident_id, _), was, next) => {
+      (next?.cy != :readable or was?.cy == :readable or after.can_read(resident_id, :cy))
+        and (next?.en != :readable or was?.en == :readable or after.can_read(resident_id, :en))
     })
 
-    tx.guard_rule("a showing only counts in a language that the resident reads", only_readable)
+    kept_only_readable =
+      tx.keeps_rule("a showing only counts in a language that the resident reads", only_readable)
+    proved require kept_only_readable
 
     none_left_counting = residents.all_changes(before.residents, (id, _, _) => {
       (after.can_read(id, :cy) or after.readable_showings(id, :cy) == 0)
@@ -202,6 +222,8 @@ pub fn State.resident(self, id: Str) -> Resident {
 }
 
 pub fn State.can_read(self, resident_id: Str, language: Language) -> Bool {
+  claim result == (@residents.row(resident_id) is some(stated) and stated.reads.has(language))
+
   @residents.get(resident_id) is some(resident) and resident.reads.has(language)
 }
 
@@ -238,13 +260,13 @@ pub fn State.view(self, resident_id: Str, post_id: Str) -> View {
 pub fn State.edit_view(edit self, resident_id: Str, post_id: Str, changed: fn(View) -> View) {
   post = @post(post_id)
   was = @view(resident_id, post_id)
-  now = changed(was)
-  if now == was { return }
+  next = changed(was)
+  if next == was { return }
 
-  @views.put((resident_id, post_id), now)
+  @views.put((resident_id, post_id), next)
   counts = Counts {
-    readers: post.counts.readers - was.readers() + now.readers(),
-    votes: post.counts.votes - was.votes() + now.votes(),
+    readers: post.counts.readers - was.readers() + next.readers(),
+    votes: post.counts.votes - was.votes() + next.votes(),
   }
 
   if counts != post.counts { @posts.put(post_id, Post { ..post, counts }) }

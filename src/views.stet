@@ -33,7 +33,11 @@ pub fn View.with_showing(self, language: Language, showing: Showing) -> View {
 }
 
 pub fn View.after_showing(self, language: Language, reads: Languages) -> View {
-  @with_showing(language, if reads.has(language) { :readable } else { :unreadable })
+  claim result.readers() == if reads.has(language) { 1 } else { @readers() }
+  claim result.votes() == @votes() and result.showing(language) is not :unseen
+
+  if reads.has(language) { return @with_showing(language, :readable) }
+  if @showing(language) is :unseen { @with_showing(language, :unreadable) } else { self }
 }
 
 // A vote stands even if its voter later drops the language that they read the post in.
