@@ -35,10 +35,22 @@ fn leaders(state: State, count: Int) -> List<Candidate> {
   candidates
 }
 
+spec fn parent_of(state: State, id: Str) -> Text? { state.posts.row(id)?.parent }
+
 // Returns the posts that lead down to this one, from the start of its thread to its parent.
 fn earlier_posts(state: State, id: Str) -> List<Text> {
+  claim if succeeds { parent_of(state, result.first() else id) is none }
+  claim if succeeds { parent_of(state, id) == result.last() }
+  claim if succeeds {
+    every i in 1..result.size { parent_of(state, result[i]) == result[i - 1] }
+  }
+
   var chain = List<Text>(), next = copy state.post(id).parent
   while next is some(parent) {
+    invariant next == parent_of(state, chain.first() else id)
+    invariant chain.is_empty() or parent_of(state, id) == chain.last()
+    invariant every i in 1..chain.size { parent_of(state, chain[i]) == chain[i - 1] }
+
     chain.insert(0, parent)
     next = state.post(parent).parent
   }

@@ -26,6 +26,13 @@ fn Reception.of(post: Post, now: Moment) -> Reception {
   }
 }
 
+// Nothing else about a post matters, so neither its language nor its being translated can.
+pub proof fn equal_counts_and_ages_score_the_same(a: Post, a_now: Moment, b: Post, b_now: Moment) {
+  require a.counts == b.counts
+  require a_now.seconds() - a.posted.seconds() == b_now.seconds() - b.posted.seconds()
+  claim Reception.of(a, a_now).score == Reception.of(b, b_now).score
+}
+
 // `reception` is as it stood before this showing was counted.
 pub data ShownPost {
   id: Text,
@@ -63,6 +70,29 @@ pub fn show(
   asked: Language?,
   now: Moment,
 ) -> ShownPost {
+  // A showing that the resident can't read changes no post's counts, nor anything else about it.
+  claim if succeeds {
+    result.can_read == (old state).can_read(resident_id, result.language)
+      and (result.can_read
+        or every post_id: Text { state.posts.row(post_id) == (old state).posts.row(post_id) })
+  }
+
+  // The text is the version that it's said to be, and that's the version that's recorded.
+  claim if succeeds {
+    (old state).posts.row(id) is some(stored)
+      and if result.language == stored.language {
+        state.originals.row(id) == result.text
+      } else {
+        state.translations.row(id)?.text == result.text
+      }
+  }
+
+  claim if succeeds {
+    state.views.row((resident_id, id)) is some(view)
+      and view.showing(result.language) is not :unseen
+      and (view.showing(result.language) is :readable or not result.can_read)
+  }
+
   reads = state.resident(resident_id).reads
   post = state.post(id)
   language = language_to_show(post, reads, asked)

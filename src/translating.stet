@@ -15,6 +15,10 @@ pub fn add_routes(edit router: http.Router<Text>) {
 data NewTranslation is Json { language: Language, text: TranslationText }
 
 fn save_translation(edit state: State, translator_id: Str, post_id: Str, new: NewTranslation) {
+  claim every id: Text {
+    state.posts.row(id)?.counts == (old state).posts.row(id)?.counts
+  }
+
   if not Language.all.all(language => state.can_read(translator_id, language)) {
     fail error.forbidden("A translator has to read both languages.", code: "not_bilingual")
   }

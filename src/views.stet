@@ -45,6 +45,9 @@ pub fn View.is_reader(self) -> Bool { @cy is :readable or @en is :readable or @h
 
 // What this view adds to its post's counts.
 pub fn View.readers(self) -> Int {
+  claim 0 <= @votes() <= result <= 1
+  claim if @cy is not :readable and @en is not :readable and not @has_voted { result == 0 }
+
   if @is_reader() { 1 } else { 0 }
 }
 
