@@ -49,7 +49,6 @@ fn earlier_posts(state: State, id: Str) -> List<Text> {
   while next is some(parent) {
     invariant next == parent_of(state, chain.first() else id)
     invariant chain.is_empty() or parent_of(state, id) == chain.last()
-    invariant every i in 1..chain.size { parent_of(state, chain[i]) == chain[i - 1] }
 
     chain.insert(0, parent)
     next = state.post(parent).parent

@@ -29,7 +29,7 @@ pub fn Counts.approval(self) -> Share {
 
   var low: Share = 0, high: Share = everyone
   while high - low > 1 {
-    invariant low < high
+    // This is a binary search for the last share that the votes are well above.
     invariant low == 0 or is_well_above(self, low)
     invariant not is_well_above(self, high)
 
@@ -82,7 +82,6 @@ proof fn well_above_with_better_counts(worse: Counts, better: Counts, share: Sha
 
   small = worse.votes * everyone - worse.readers * share
   large = better.votes * everyone - better.readers * share
-  mul_monotonic(better.readers, worse.readers, share)
   mul_monotonic(small, large, small)
   mul_monotonic(small, large, large)
   mul_monotonic(better.readers, worse.readers, 4 * share * (everyone - share))
@@ -101,11 +100,9 @@ proof fn well_above_any_lower_share(counts: Counts, high: Share, low: Share) {
   // The surplus grows at least as fast as the distance from `everyone` does.
   prove far * (everyone - high) - near * (everyone - low)
     == everyone * (n - counts.votes) * (high - low)
-  prove far * (everyone - high) >= near * (everyone - low)
   mul_monotonic(near * (everyone - low), far * (everyone - high), far)
   mul_monotonic(near, far, near * (everyone - low))
   mul_monotonic(4 * n * high * (everyone - high), near * near, everyone - low)
   mul_monotonic(low, high, 4 * n * (everyone - high) * (everyone - low))
-  prove far * far * (everyone - high) >= 4 * n * low * (everyone - low) * (everyone - high)
   scaling_keeps_order(4 * n * low * (everyone - low), far * far, everyone - high)
 }
