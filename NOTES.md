@@ -28,3 +28,22 @@ SPEC.md is a short brief. Each of these is a guess that the owner may want to ch
 6. Translating my post never changes my words, its age or its counts, and only a translator can do it.
 7. The translators' queue leaves out no untranslated post, leads with those that the most residents
    are likely to be glad of, and gives each with everything that it answers.
+
+## Other rules
+- An author counts as a reader and a voter of their own post, like anyone else.
+- A post's age runs from when its original was posted, in whole seconds of the server's clock.
+- Of two posts with the same score, the newer comes first.
+- A shown post's `reception` is as it stood just before that showing was counted.
+- Paging through a list doesn't repeat a post that has fallen since it was shown. A post that rises
+  past the reader's place is missed until they start again. The queue's pages go by position, so
+  they shift as posts are translated.
+- Age doesn't lower a post's priority in the queue. Ties go to the post that more residents can't
+  read, then to the higher approval, and then to the newer.
+- Reading the queue counts as no showing. Its page ends early after a megabyte of text, but an
+  entry's context is never cut short.
+- A translator has to state both languages. Any translator may correct any translation, which keeps
+  its post's counts. A dismissed translator's translations stay.
+- The admin may translate too, and is a resident only once they've stated their languages.
+- If the server stops while a resident drops a language, some of their showings in it may already
+  have stopped counting. Sending the request again finishes the job.
+- Nobody is sent another resident's languages, views or votes, apart from the totals.
