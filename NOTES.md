@@ -43,6 +43,8 @@ SPEC.md is a short brief. Each of these is a guess that the owner may want to ch
   entry's context is never cut short.
 - A translator has to state both languages. Any translator may correct any translation, which keeps
   its post's counts. A dismissed translator's translations stay.
+- A name is only a name, even if it looks like an email address. The admin should ask a translator
+  what theirs is before appointing them.
 - The admin may translate too, and is a resident only once they've stated their languages.
 - If the server stops while a resident drops a language, some of their showings in it may already
   have stopped counting. Sending the request again finishes the job.

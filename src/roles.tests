@@ -27,3 +27,9 @@ test "the admin states their languages before taking part" {
     expect council.post("/show/front-page", "").status() == 200
   })
 }
+
+test "a resident whose name looks like an email address can be appointed" {
+  with_server(() => {
+    expect appoint_translator("tom@example.com").get("/translation-queue").status() == 200
+  })
+}
