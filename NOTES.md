@@ -34,9 +34,11 @@ SPEC.md is a short brief. Each of these is a guess that the owner may want to ch
 - A post's age runs from when its original was posted, in whole seconds of the server's clock.
 - Of two posts with the same score, the newer comes first.
 - A shown post's `reception` is as it stood just before that showing was counted.
-- Paging through a list doesn't repeat a post that has fallen since it was shown. A post that rises
-  past the reader's place is missed until they start again. The queue's pages go by position, so
-  they shift as posts are translated.
+- Paging through a list doesn't repeat a post that has fallen since it was shown, however many other
+  visits the reader has going, as in other tabs. Until they start again, they miss a post that rises
+  past their place, or that four newer visits of theirs have shown them. A page that's asked for
+  twice counts as shown both times.
+- The queue's pages go by position, so they shift as posts are translated.
 - Age doesn't lower a post's priority in the queue. Ties go to the post that more residents can't
   read, then to the higher approval, and then to the newer.
 - Reading the queue counts as no showing. Its page ends early after a megabyte of text, but an

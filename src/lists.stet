@@ -7,7 +7,8 @@ import server/verbs { Verbs }
 import ./languages { Language }
 import ./showing { ShownPost }
 import ./state { database, front_page, State }
-import ./views { PageOfVisit, View }
+import ./views { View }
+import ./visits { PageOfVisit }
 
 pub fn add_routes(edit router: http.Router<Text>) {
   router.write("POST /show/front-page", show_front_page)
@@ -23,10 +24,6 @@ Listing is Json { writes_null = true }
 // `position` is the store's own cursor.
 data Cursor { place: PageOfVisit, position: Text }
 
-fn Cursor.first() -> Cursor {
-  Cursor { place: PageOfVisit { visit: u32(Random.below(1 << 32)), page: 0 }, position: "" }
-}
-
 // A cursor that's sent out has the page that was just shown. This returns the one after it.
 fn Cursor.after(text: Str) -> Cursor? {
   [visit, page, ..] = text.split('.').list() else return none
@@ -40,23 +37,33 @@ fn Cursor.after(text: Str) -> Cursor? {
 
 fn Cursor.text(self) -> Text { "{@place.visit}.{@place.page}.{@position}" }
 
-fn Wanted.cursor(self) -> Cursor {
-  from = @from else return Cursor.first()
-  Cursor.after(from) else fail error.bad_request("`from` must be a page's `next`.")
+// Goes on with the visit that `from` is part of, or begins a new one.
+fn cursor_for(edit state: State, resident_id: Str, from: Text?) -> Cursor {
+  last_visit = state.last_visits.get(resident_id) else 0
+  if from is some(text) {
+    if Cursor.after(text) is some(cursor) and 1 <= cursor.place.visit <= last_visit {
+      return cursor
+    }
+
+    fail error.bad_request("`from` must be a page's `next`.")
+  }
+
+  state.last_visits.put(resident_id, last_visit + 1)
+  Cursor { place: PageOfVisit { visit: last_visit + 1, page: 0 }, position: "" }
 }
 
 fn show_page(edit state: State, tx: Tx, parent: Str, wanted: Wanted) -> Listing {
   _ = state.resident(tx.user_id)
-  Cursor { place, position } = wanted.cursor()
+  Cursor { place, position } = cursor_for(edit state, tx.user_id, wanted.from)
   ranked = state.posts.all_by(it => it.rank).under(parent).reversed()
   page = ranked.page<Text>(position, wanted.limit, (id, _) => {
-    if state.view(tx.user_id, id).was_listed_before(place) { none } else { id }
+    if state.view(tx.user_id, id).listings.is_before(place) { none } else { id }
   })
 
   var posts = List<ShownPost>()
   for id in page.items {
     posts.push(showing.show(edit state, tx.user_id, id, wanted.language, tx.now))
-    state.edit_view(tx.user_id, id, view => View { ..view, last_listed: place })
+    state.edit_view(tx.user_id, id, view => View { ..view, listings: view.listings.adding(place) })
   }
 
   Listing { posts, next: page.next.map(next => Cursor { place, position: next }.text()) }

@@ -66,11 +66,29 @@ test "paging shows each post once, though showing it lowers it, and a page can b
   })
 }
 
+test "paging repeats no post, however many other visits the resident makes in between" {
+  // A post that four newer visits have shown is left out, whether or not this one has shown it.
+  other_visits = each(1, 3, 4, 9)
+  left: List<Text> = if other_visits < 4 { ["b", "a"] } else { [] }
+  with_server(() => {
+    (ann, bo) = (sign_up("ann", [:en]), sign_up("bo", [:en]))
+    for text in ["a", "b", "c"] { read_and_vote(ann, write_post(ann, :en, text)) }
+
+    first = bo.post("/show/front-page?limit=1", "")
+    for _ in 0..other_visits { expect front_page_of(bo).size == 3 }
+    rest = bo.post("/show/front-page?from={first.text_at("next")}", "")
+    expect each_text(first, "posts", "text") == ["c"]
+    expect each_text(rest, "posts", "text") == left
+  })
+}
+
 test "a bad cursor or page size is refused" {
   with_server(() => {
     ann = sign_up("ann", [:en])
+    _ = front_page_of(ann)  // So she has had a visit 1, and no other.
     for query in [
-      "from=x", "from=1.1", "from=-1.0.x", "from=1.4294967295.x", "limit=0", "limit=101",
+      "from=0.0.x", "from=2.0.x", "from=x", "from=1.1", "from=-1.0.x", "from=1.4294967295.x",
+      "limit=0", "limit=101",
     ] {
       expect ann.post("/show/front-page?{query}", "").status() == 400
     }

@@ -85,6 +85,7 @@ pub type State {
   pub translations: store.Table<Text, Translation> = store.Table(),  // by post id
   // by member id and post id
   pub views: store.Table<(Text, Text), View, store.InMemory, ViewIndexes> = store.Table(),
+  pub last_visits: store.Table<Text, u32> = store.Table(),  // by member id
 }
 
 pub State is store.Tables
@@ -98,7 +99,7 @@ pub State is saved_state.Stored {
   // Those with a `proved require` are also proved for every route.
   fn rules(before: State, after: State, edit tx: Tx) {
     // A new table won't compile until it's listed here.
-    State { residents, posts, originals, translations, views } = after
+    State { residents, posts, originals, translations, views, last_visits } = after
 
     own_languages = residents.all_changes(before.residents, (id, _, _) => id == tx.user_id)
     kept_own_languages =
@@ -207,6 +208,14 @@ pub State is saved_state.Stored {
     })
 
     tx.guard_rule("no showing still counts in a language that was dropped", none_left_counting)
+
+    // A number that was used twice would hide posts from the later visit.
+    visits_count_up = last_visits.all_changes(before.last_visits, (id, was, next) => {
+      id == tx.user_id and (next else 0) > (was else 0)
+    })
+
+    kept_visits_count_up = tx.keeps_rule("a resident's own visits count up", visits_count_up)
+    proved require kept_visits_count_up
 
     // A request may break this rule, and gets 409 with its message.
     tx.guard_rule(

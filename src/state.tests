@@ -3,13 +3,15 @@
 
 fn post_by(author: Str) -> Post { Post { author, language: :cy, posted: Moment.epoch() } }
 
-// Ann reads only Welsh, and Bo only English. Ann has written the post "p", in Welsh.
+// Ann reads only Welsh, and Bo only English. Ann has written the post "p", in Welsh, and
+// has made two visits.
 fn forum() -> State {
   var state = State {}
   state.residents.put("ann", Resident { name: "ann", reads: [:cy] })
   state.residents.put("bo", Resident { name: "bo", reads: [:en] })
   state.posts.put("p", post_by("ann"))
   state.originals.put("p", "Bore da")
+  state.last_visits.put("ann", 2)
   state
 }
 
@@ -141,4 +143,12 @@ test "a post is marked as translated when it has a translation" {
   rule = "a post is marked as translated when it has a translation"
   expect broken_rule("tom", state => put_translation(edit state, "tom")) == rule
   expect broken_rule("tom", state => mark_translated(edit state)) == rule
+}
+
+test "a resident's own visits count up" {
+  rule = "a resident's own visits count up"
+  expect broken_rule("ann", state => state.last_visits.put("ann", 3)) is none
+  expect broken_rule("bo", state => state.last_visits.put("ann", 3)) == rule
+  expect broken_rule("ann", state => state.last_visits.put("ann", 1)) == rule
+  expect broken_rule("ann", state => state.last_visits.remove("ann")) == rule
 }

@@ -1,22 +1,23 @@
 // What one resident has seen of one post, and what that adds to the post's counts. There's a single
 // View for both versions, which is why nobody counts twice.
 import json { Json }
+import server/store
 import ./languages { Language, Languages }
+import ./visits { Listings }
 
 // Whether a resident has been shown one version of a post, and whether they could read it.
 pub type Showing = unseen | unreadable | readable
 pub Showing is Json
-
-// A visit is one reading of a list, from its first page on.
-pub data PageOfVisit { visit: u32, page: u32 }
 
 pub data View {
   post: Text,  // as in the row's key, which the rules that add up views aren't given
   cy: Showing = :unseen,
   en: Showing = :unseen,
   has_voted: Bool = false,
-  last_listed: PageOfVisit? = none,
+  listings: Listings = Listings {},
 }
+
+pub View is store.Row { removed = ["last_listed"] }
 
 pub fn View.showing(self, language: Language) -> Showing {
   match language {
@@ -53,9 +54,4 @@ pub fn View.readers(self) -> Int {
 
 pub fn View.votes(self) -> Int {
   if @has_voted { 1 } else { 0 }
-}
-
-// Being read can lower a post, and so move it to a later page of the same visit.
-pub fn View.was_listed_before(self, place: PageOfVisit) -> Bool {
-  @last_listed is some(last) and last.visit == place.visit and last.page < place.page
 }
