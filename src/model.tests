@@ -11,13 +11,15 @@ with scenarios
 
 type Who = Int where 0 <= it <= 2
 type Which = Int where 0 <= it <= 5  // a post, counted round those that exist
+type Limit = Int where 1 <= it <= 3
 type Reads = welsh | english | both
 
 type Action =
   | write(Language)
   | reply(Which, Language)
   | open(Who, Which, Language?)
-  | browse(Who)
+  | browse(Who, Which?, Limit)  // the front page, or a post's replies
+  | turn_page(Which, Limit)     // from any `next` that has been sent, counted back from the latest
   | vote(Who, Which)
   | read_and_vote(Who, Which)
   | withdraw(Who, Which)
@@ -31,6 +33,16 @@ type Actions = List<Action> where it.size <= 24
 data ModelPost { id: Text, language: Language, parent: Int?, day: Int, is_translated: Bool = false }
 data ModelShowing { who: Who, post: Int, language: Language }
 
+// A place in a visit to a list. `after` is the rank that the previous page's last post had.
+data Bookmark {
+  who: Who,
+  parent: Int?,
+  visit: Int,
+  page: Int = 0,
+  from: Text = "",
+  after: (Int, Int)? = none,
+}
+
 type Model {
   clients: List<TestClient>,
   translator: TestClient,
@@ -39,6 +51,9 @@ type Model {
   understood: List<ModelShowing> = [],
   votes: List<(Who, Int)> = [],
   day: Int = 0,
+  visits: Int = 0,
+  bookmarks: List<Bookmark> = [],
+  listed: List<(Bookmark, Int)> = [],  // each post that a page has shown
 }
 
 fn opposite(language: Language) -> Language {
@@ -69,9 +84,20 @@ fn Model.approval(self, post: Int) -> Int { approval(@counts(post).0, @counts(po
 
 fn Model.indexes(self) -> List<Int> { List.filled_by(@posts.size, i => i) }
 
-fn Model.front_page(self) -> List<Int> {
-  threads = @indexes().filter(i => @posts[i].parent is none)
-  threads.sorted_by(i => (@approval(i) - (@day - @posts[i].day) * 86_400, i)).reversed()
+fn Model.rank(self, post: Int) -> (Int, Int) { (@approval(post) + @posts[post].day * 86_400, post) }
+
+fn Model.is_left_out(self, post: Int, at: Bookmark) -> Bool {
+  places = @listed.filter(it => it.0.who == at.who and it.1 == post).map(it => copy it.0)
+  newer_visits = Set.of(places.map(it => it.visit).filter(visit => visit > at.visit))
+  places.any(it => it.visit == at.visit and it.page < at.page) or newer_visits.size >= 4
+}
+
+fn Model.still_to_come(self, at: Bookmark) -> List<Int> {
+  @indexes()
+    .filter(i => @posts[i].parent == at.parent and not @is_left_out(i, at))
+    .filter(i => if at.after is some(last) { @rank(i) < last } else { true })
+    .sorted_by(i => @rank(i))
+    .reversed()
 }
 
 fn Model.queue(self) -> List<Int> {
@@ -110,6 +136,36 @@ fn Model.open(edit self, who: Who, post: Int, asked: Language?) {
   expect shown.text_at("language") == @show(who, post, asked).name
 }
 
+fn Model.read_page(edit self, at: Bookmark, limit: Int) {
+  list = if at.parent is some(parent) { "posts/{@posts[parent].id}/replies" } else { "front-page" }
+  page = @clients[at.who].post("/show/{list}?limit={limit}&from={at.from}", "")
+  to_come = @still_to_come(at)
+  expected = to_come.first_items(limit)
+  expect each_text(page, "posts", "id") == expected.map(i => copy @posts[i].id)
+  if to_come.size > limit {
+    (from, after) = (page.text_at("next"), @rank(expected[limit - 1]))
+    @bookmarks.insert(0, Bookmark { ..at, page: at.page + 1, from, after })
+  } else {
+    expect page.json_at("next") == "null"
+  }
+
+  for place, post in expected {
+    reception = "posts.{place}.reception"
+    expect (page.int_at("{reception}.readers"), page.int_at("{reception}.votes")) == @counts(post)
+    expect page.int_at("{reception}.score")
+      == @approval(post) - page.int_at("{reception}.age_seconds")
+    expect page.int_at("{reception}.age_seconds") / 86_400 == @day - @posts[post].day
+    expect page.int_at("posts.{place}.replies") == @posts.count(it => it.parent == post)
+    expect page.text_at("posts.{place}.language") == @show(at.who, post, none).name
+    @listed.push((at, post))
+  }
+}
+
+fn Model.browse(edit self, who: Who, parent: Int?, limit: Int) {
+  @visits += 1
+  @read_page(Bookmark { who, parent, visit: @visits }, limit)
+}
+
 fn Model.vote(edit self, who: Who, post: Int) {
   may_vote = @is_reader(who, post)
   expect vote_for(@clients[who], @posts[post].id).status() == if may_vote { 204 } else { 409 }
@@ -128,14 +184,9 @@ fn Model.act(edit self, action: Action) {
       @posts.push(ModelPost { id, language, parent: which % count, day: @day })
     }
     :open(who, which, asked) => @open(who, which % count, asked)
-    :browse(who) => {
-      page = @clients[who].post("/show/front-page?limit=100", "")
-      for place, post in @front_page() {
-        expect page.text_at("posts.{place}.id") == @posts[post].id
-        expect page.text_at("posts.{place}.language") == @show(who, post, none).name
-      }
-
-      expect page.int_at("posts.size") == @front_page().size
+    :browse(who, under, limit) => @browse(who, under.map(which => which % count), limit)
+    :turn_page(which, limit) => if not @bookmarks.is_empty() {
+      @read_page(copy @bookmarks[which % @bookmarks.size], limit)
     }
     :vote(who, which) => @vote(who, which % count)
     :read_and_vote(who, which) => {
@@ -183,16 +234,44 @@ fn Model.compare(self) {
   }
 }
 
-test "the server agrees with a plain model" (actions: Actions) {
-  set_time_limit(120s)
+fn check_against_model(opening: List<Action>, actions: Actions) {
   with_server(() => {
     reads: List<List<Language>> = [[:cy], [:en], [:cy, :en]]
     clients = List.filled_by(3, i => sign_up("resident{i}", reads[i]))
     var model = Model { clients, translator: appoint_translator("tom"), reads }
-    opening: List<Action> = [:write(:cy), :write(:en)]
-    for action in opening + actions + [:browse(2)] {
+    for action in opening { model.act(action) }
+    model.compare()
+    for action in actions {
       model.act(action)
       model.compare()
     }
+
+    for bookmark in copy model.bookmarks { model.read_page(bookmark, 100) }
+    model.browse(2, none, 100)
+    model.compare()
   })
+}
+
+test "the server agrees with a plain model" (actions: Actions) {
+  set_time_limit(120s)
+  check_against_model([:write(:cy), :write(:en)], actions)
+}
+
+// Only a post that has votes can fall, and generated actions seldom vote for many.
+test "the server agrees with the model where posts have votes, and visits are under way" (
+  actions: Actions,
+) {
+  set_time_limit(120s)
+  var opening: List<Action> = [
+    :write(:cy),
+    :write(:en),
+    :write(:cy),
+    :reply(0, :en),
+    :reply(0, :cy),
+    :reply(0, :cy),
+  ]
+
+  for post in 0..6 { opening.push(:read_and_vote(2, post)) }
+  opening.append([:read_and_vote(1, 1), :browse(0, none, 2), :browse(0, 0, 1), :browse(0, none, 1)])
+  check_against_model(opening, actions)
 }
