@@ -1,6 +1,6 @@
 // Runs generated actions on the server and on a plain model, which keeps a list of every showing
 // and counts afresh each time. The model calls none of the server's code.
-import server/scenarios { TestClient, kill, move_clock, start }
+import server/scenarios { Reply, TestClient, kill, move_clock, start }
 import ./helpers {
   appoint_translator, counts_of, each_text, put_translation, sign_up, state_languages, vote_for,
   with_server, write_post, write_reply,
@@ -100,19 +100,20 @@ fn Model.still_to_come(self, at: Bookmark) -> List<Int> {
     .reversed()
 }
 
+fn Model.locked_out(self, post: Int) -> Int {
+  @reads.count(reads => not reads.has(@posts[post].language))
+}
+
 fn Model.queue(self) -> List<Int> {
   waiting = @indexes().filter(i => not @posts[i].is_translated)
   waiting
-    .sorted_by(i => {
-      locked_out = @reads.count(reads => not reads.has(@posts[i].language))
-      (@approval(i) * locked_out, locked_out, @approval(i), i)
-    })
+    .sorted_by(i => (@approval(i) * @locked_out(i), @locked_out(i), @approval(i), i))
     .reversed()
 }
 
-fn Model.context(self, post: Int) -> List<Text> {
+fn Model.context(self, post: Int) -> List<Int> {
   parent = @posts[post].parent else return []
-  @context(parent) + [@posts[parent].id]
+  @context(parent) + [parent]
 }
 
 // Returns the language that the post should be shown in.
@@ -176,11 +177,11 @@ fn Model.act(edit self, action: Action) {
   count = @posts.size
   match action {
     :write(language) => {
-      id = write_post(@translator, language, "text")
+      id = write_post(@translator, language, "post {count}")
       @posts.push(ModelPost { id, language, parent: none, day: @day })
     }
     :reply(which, language) => {
-      id = write_reply(@translator, @posts[which % count].id, language, "text")
+      id = write_reply(@translator, @posts[which % count].id, language, "post {count}")
       @posts.push(ModelPost { id, language, parent: which % count, day: @day })
     }
     :open(who, which, asked) => @open(who, which % count, asked)
@@ -199,7 +200,9 @@ fn Model.act(edit self, action: Action) {
     }
     :translate(which) => {
       edit post = @posts[which % count]
-      expect put_translation(@translator, post.id, opposite(post.language), "other").status() == 204
+      saved =
+        put_translation(@translator, post.id, opposite(post.language), "other {which % count}")
+      expect saved.status() == 204
       post.is_translated = true
     }
     :restate(who, stated) => {
@@ -224,14 +227,41 @@ fn Model.act(edit self, action: Action) {
   }
 }
 
+fn Model.compare_source(self, page: Reply, path: Str, post: Int, into: Language) {
+  ModelPost { id, language, is_translated, .. } = @posts[post]
+  expect page.text_at("{path}.id") == id and page.text_at("{path}.language") == language.name
+  expect page.text_at("{path}.text") == "post {post}"
+  expect page.json_at("{path}.translation")
+    == if is_translated { "\"other {post}\"" } else { "null" }
+  expect page.json_at("{path}.needs_translation") == "{language != into and not is_translated}"
+}
+
+fn Model.compare_entry(self, page: Reply, path: Str, post: Int) {
+  into = opposite(@posts[post].language)
+  @compare_source(page, "{path}.post", post, into)
+  expect page.text_at("{path}.into") == into.name
+  expect page.int_at("{path}.locked_out") == @locked_out(post)
+  expect page.int_at("{path}.approval") == @approval(post)
+  expect page.int_at("{path}.priority") == @approval(post) * @locked_out(post)
+  expect page.int_at("{path}.context.size") == @context(post).size
+  for i, earlier in @context(post) { @compare_source(page, "{path}.context.{i}", earlier, into) }
+}
+
+// The server looks at only as many posts of each language as a page needs, so small pages matter.
+fn Model.compare_queue(self, limit: Int) {
+  queue = @queue()
+  for from in 0..max(queue.size, 1) by limit {
+    page = @translator.get("/translation-queue?from={from}&limit={limit}")
+    expected = queue[from..].first_items(limit)
+    expect page.int_at("entries.size") == expected.size
+    for i, post in expected { @compare_entry(page, "entries.{i}", post) }
+    expect page.json_at("next") == if from + limit < queue.size { "{from + limit}" } else { "null" }
+  }
+}
+
 fn Model.compare(self) {
   for i, post in @posts { expect counts_of(@translator, post.id) == @counts(i) }
-
-  queue = @translator.get("/translation-queue?limit=100")
-  expect each_text(queue, "entries", "post.id") == @queue().map(i => copy @posts[i].id)
-  for place, post in @queue() {
-    expect each_text(queue, "entries.{place}.context", "id") == @context(post)
-  }
+  for limit in [1, 2, 100] { @compare_queue(limit) }
 }
 
 fn check_against_model(opening: List<Action>, actions: Actions) {
