@@ -1,36 +1,111 @@
 // The translators' queue. Reading it is work and not a verdict, so it counts as no showing.
 // Otherwise the very posts that are waiting here would sink.
+part proofs/queue
+
 import json { Json }
 import server/http { Request }
 import server/verbs { Verbs }
 import ./languages { Language }
-import ./ranking { Share }
+import ./ranking { Count, Share }
 import ./roles { Translator }
-import ./state { database, State }
+import ./state { database, Resident, State }
 
 pub fn add_routes(edit router: http.Router<Text>) { router.read("GET /translation-queue", list) }
 
 // `locked_out` is the number of residents who don't read the post's language.
-data Candidate { id: Text, posted: Moment, approval: Share, locked_out: Int }
+data Candidate { id: Text, posted: Moment, approval: Share, locked_out: Count }
 
 // A cautious estimate of how many more residents would approve of the post, in millionths.
 fn Candidate.priority(self) -> Int { @approval * @locked_out }
 
-// Returns the first `count` posts of the queue. Within one language, its order is the index's, so
-// only that many of each language have to be compared.
-fn leaders(state: State, count: Int) -> List<Candidate> {
-  var candidates = List<Candidate>()
-  for language in Language.all {
-    locked_out = state.residents.count_by(it => it.cannot_read, language.name)
-    waiting = state.posts.all_by(it => it.untranslated).under(language.name)
-    for (id, post) in waiting.reversed().limit(count).to_list() {
-      approval = post.counts.approval()
-      candidates.push(Candidate { id, posted: post.posted, approval, locked_out })
+// The queue is in descending order of this. Claims say nothing of posts that tie on all four.
+spec fn standing(it: Candidate) -> (Int, Int, Int, Moment) {
+  (it.approval * it.locked_out, it.locked_out, it.approval, it.posted)
+}
+
+spec fn is_in_order(queue: [Candidate]) -> Bool {
+  every j in 0..queue.size {
+    every i in 0..j { standing(queue[i]) >= standing(queue[j]) }
+  }
+}
+
+spec fn non_readers(state: State, language: Language) -> SpecMap<Text, Resident> {
+  claim every id: Text {
+    result.has(id) == (state.residents.row(id) is some(it) and not it.reads.has(language))
+  }
+
+  state.residents.rows_with(it => it.cannot_read, language.name)
+}
+
+spec fn is_untranslated(state: State, language: Language, id: Str) -> Bool {
+  state.posts.row(id) is some(post) and not post.is_translated and post.language == language
+}
+
+// Whether this is an untranslated post in that language, with its true figures.
+spec fn is_waiting(state: State, language: Language, it: Candidate) -> Bool {
+  is_untranslated(state, language, it.id)
+    and state.posts.row(it.id) is some(post)
+    and it.posted == post.posted
+    and it.approval == post.counts.approval()
+    and it.locked_out == non_readers(state, language).size()
+}
+
+// Whether a post that's waiting in this language is only left out of `queue` when that has `count`
+// others, none of which is behind it.
+spec fn misses_none(state: State, language: Language, queue: [Candidate], count: Int) -> Bool {
+  every other: Candidate {
+    if is_waiting(state, language, other) and not queue.has(other) {
+      queue.size == count and every it in queue { standing(it) >= standing(other) }
+    }
+  }
+}
+
+spec fn index_key(state: State, id: Str) -> (Int, Moment) {
+  post = state.posts.row(id) else return (0, Moment.epoch())
+  (post.counts.approval(), post.posted)
+}
+
+fn best_liked(state: State, language: Language, count: Size) -> List<Text> {
+  claim every id in result { is_untranslated(state, language, id) }
+  claim every other: Text {
+    if is_untranslated(state, language, other) and not result.has(other) { result.size == count }
+  }
+
+  claim every other: Text {
+    if is_untranslated(state, language, other) and not result.has(other) {
+      every id in result { index_key(state, id) >= index_key(state, other) }
     }
   }
 
+  state.posts.all_by(it => it.untranslated).under(language.name).reversed().limit(count).keys()
+}
+
+fn leaders_in(state: State, language: Language, count: Size) -> List<Candidate> {
+  claim every it in result { is_waiting(state, language, it) }
+  claim misses_none(state, language, result, count)
+
+  locked_out: Count = state.residents.count_by(it => it.cannot_read, language.name)
+  best_liked(state, language, count).map(id => {
+    post = state.posts.get(id) else panic("the index has just found it")
+    Candidate { id, posted: post.posted, approval: post.counts.approval(), locked_out }
+  })
+}
+
+// Returns the first `count` posts of the queue. Within one language, its order is the index's, so
+// only that many of each language have to be compared.
+fn leaders(state: State, count: Size) -> List<Candidate> {
+  claim result.size <= count and is_in_order(result)
+  claim every it in result { is_waiting(state, :cy, it) or is_waiting(state, :en, it) }
+  claim misses_none(state, :cy, result, count) and misses_none(state, :en, result, count)
+
+  (welsh, english) = (leaders_in(state, :cy, count), leaders_in(state, :en, count))
+  spec cy = welsh
+  spec en = english
+  var candidates = welsh + english
   candidates.sort_by(it => (it.priority(), it.locked_out, it.approval, it.posted, it.id[..]))
   candidates.reverse()
+  proof merging_misses_none(state, :cy, cy, en, candidates, count)
+  proof merging_misses_none(state, :en, en, cy, candidates, count)
   candidates.truncate(count)
   candidates
 }
