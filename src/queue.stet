@@ -112,13 +112,15 @@ fn leaders(state: State, count: Size) -> List<Candidate> {
 
 spec fn parent_of(state: State, id: Str) -> Text? { state.posts.row(id)?.parent }
 
-// Returns the posts that lead down to this one, from the start of its thread to its parent.
+// Whether these are the posts that lead down to `id`, from the start of its thread to its parent.
+spec fn leads_down_to(state: State, chain: [Text], id: Str) -> Bool {
+  parent_of(state, chain.first() else id) is none
+    and parent_of(state, id) == chain.last()
+    and every i in 1..chain.size { parent_of(state, chain[i]) == chain[i - 1] }
+}
+
 fn earlier_posts(state: State, id: Str) -> List<Text> {
-  claim if succeeds { parent_of(state, result.first() else id) is none }
-  claim if succeeds { parent_of(state, id) == result.last() }
-  claim if succeeds {
-    every i in 1..result.size { parent_of(state, result[i]) == result[i - 1] }
-  }
+  claim if succeeds { leads_down_to(state, result, id) }
 
   var chain = List<Text>(), next = copy state.post(id).parent
   while next is some(parent) {
@@ -145,7 +147,17 @@ data Source {
 
 Source is Json { writes_null = true }
 
+spec fn is_true_source(state: State, it: Source, into: Language) -> Bool {
+  state.posts.row(it.id) is some(post)
+    and it.language == post.language
+    and state.originals.row(it.id) == it.text
+    and state.translations.row(it.id)?.text == it.translation
+    and it.needs_translation == (post.language != into and not post.is_translated)
+}
+
 fn source(state: State, id: Str, into: Language) -> Source {
+  claim if succeeds { result.id == id and is_true_source(state, result, into) }
+
   post = state.post(id)
   Source {
     id,
@@ -168,11 +180,21 @@ data Entry is Json {
   context: List<Source>,
 }
 
-fn entry_for(state: State, candidate: Candidate) -> Entry {
-  into = state.post(candidate.id).language.other()
-  var context = List<Source>()
-  for id in earlier_posts(state, candidate.id) { context.push(source(state, id, into)) }
+// Whether the entry has the candidate's words and figures, and the words of all that it answers.
+spec fn is_entry_for(state: State, entry: Entry, candidate: Candidate) -> Bool {
+  entry.post.id == candidate.id
+    and entry.into != entry.post.language
+    and (entry.priority, entry.locked_out, entry.approval, candidate.posted) == standing(candidate)
+    and is_true_source(state, entry.post, entry.into)
+    and leads_down_to(state, entry.context.map(it => it.id), candidate.id)
+    and every earlier in entry.context { is_true_source(state, earlier, entry.into) }
+}
 
+fn entry_for(state: State, candidate: Candidate) -> Entry {
+  claim if succeeds { is_entry_for(state, result, candidate) }
+
+  into = state.post(candidate.id).language.other()
+  context = earlier_posts(state, candidate.id).map(id => source(state, id, into))
   Entry {
     post: source(state, candidate.id, into),
     into,
@@ -193,8 +215,28 @@ data QueuePage { entries: List<Entry>, next: Int? }
 QueuePage is Json { writes_null = true }
 
 fn queue_page(state: State, wanted: Wanted) -> QueuePage {
+  // The entries are the queue's, from `from` on, and `next` is where they stop unless that's its
+  // end.
+  claim if succeeds {
+    queue = leaders(state, Int(wanted.from) + wanted.limit + 1)
+    end = wanted.from + result.entries.size
+    (result.entries.is_empty() or end <= queue.size)
+      and (every i, entry in result.entries { is_entry_for(state, entry, queue[wanted.from + i]) })
+      and if end < queue.size { result.next == end } else { result.next is none }
+  }
+
+  // So following `next` always gets further.
+  claim if succeeds {
+    result.entries.size <= wanted.limit and (result.next is none or not result.entries.is_empty())
+  }
+
   var entries = List<Entry>(), text_bytes = 0
-  for position, candidate in leaders(state, Int(wanted.from) + wanted.limit + 1) {
+  queue = leaders(state, Int(wanted.from) + wanted.limit + 1)
+  for position, candidate in queue {
+    invariant entries.size == max(position - wanted.from, 0) and entries.size <= wanted.limit
+    invariant text_bytes == 0 or not entries.is_empty()
+    invariant every i, entry in entries { is_entry_for(state, entry, queue[wanted.from + i]) }
+
     if position < wanted.from { continue }
     if entries.size == wanted.limit or text_bytes >= page_text_bytes {
       return QueuePage { entries, next: position }
