@@ -60,9 +60,8 @@ fn show_page(edit state: State, tx: Tx, parent: Str, wanted: Wanted) -> Listing 
     if state.view(tx.user_id, id).listings.is_before(place) { none } else { id }
   })
 
-  var posts = List<ShownPost>()
+  posts = showing.show(edit state, tx.user_id, page.items, wanted.language, tx.now)
   for id in page.items {
-    posts.push(showing.show(edit state, tx.user_id, id, wanted.language, tx.now))
     state.edit_view(tx.user_id, id, view => View { ..view, listings: view.listings.adding(place) })
   }
 

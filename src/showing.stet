@@ -61,43 +61,32 @@ fn language_to_show(post: Post, reads: Languages, asked: Language?) -> Language 
   asked else if reads.has(post.language) { post.language } else { post.language.other() }
 }
 
-// Returns a post as a resident is to see it, and records that they have. It's the only way that a
-// post's text reaches a reader.
-pub fn show(
-  edit state: State,
-  resident_id: Str,
-  id: Str,
-  asked: Language?,
-  now: Moment,
-) -> ShownPost {
-  // A showing that the resident can't read changes no post's counts, nor anything else about it.
-  claim if succeeds {
-    result.can_read == (old state).can_read(resident_id, result.language)
-      and (result.can_read
-        or every post_id: Text { state.posts.row(post_id) == (old state).posts.row(post_id) })
-  }
+// Whether `shown` is the version that it's said to be, with the post's own figures.
+pub spec fn is_true_to(state: State, resident_id: Str, now: Moment, shown: ShownPost) -> Bool {
+  state.posts.row(shown.id) is some(post)
+    and shown.reception.readers == post.counts.readers
+    and shown.reception.votes == post.counts.votes
+    and shown.reception.approval == post.counts.approval()
+    and shown.reception.age_seconds == now.seconds() - post.posted.seconds()
+    and shown.reception.score == shown.reception.approval - shown.reception.age_seconds
+    and shown.can_read == state.can_read(resident_id, shown.language)
+    and if shown.language == post.language {
+      state.originals.row(shown.id) == shown.text
+    } else {
+      state.translations.row(shown.id)?.text == shown.text
+    }
+}
 
-  // The text is the version that it's said to be, and that's the version that's recorded.
+fn as_shown(state: State, resident_id: Str, id: Str, asked: Language?, now: Moment) -> ShownPost {
   claim if succeeds {
-    (old state).posts.row(id) is some(stored)
-      and if result.language == stored.language {
-        state.originals.row(id) == result.text
-      } else {
-        state.translations.row(id)?.text == result.text
-      }
-  }
-
-  claim if succeeds {
-    state.views.row((resident_id, id)) is some(view)
-      and view.showing(result.language) is not :unseen
-      and (view.showing(result.language) is :readable or not result.can_read)
+    result.id == id and is_true_to(state, resident_id, now, result)
   }
 
   reads = state.resident(resident_id).reads
   post = state.post(id)
   language = language_to_show(post, reads, asked)
   version = state.version(id, language)
-  shown = ShownPost {
+  ShownPost {
     id,
     parent: post.parent,
     author: state.name_of(post.author),
@@ -111,16 +100,63 @@ pub fn show(
     voted: state.view(resident_id, id).has_voted,
     reception: Reception.of(post, now),
   }
+}
 
-  state.edit_view(resident_id, id, view => view.after_showing(language, reads))
+spec fn is_recorded(state: State, resident_id: Str, shown: ShownPost) -> Bool {
+  state.views.row((resident_id, shown.id)) is some(view)
+    and view.showing(shown.language) is not :unseen
+    and (view.showing(shown.language) is :readable or not shown.can_read)
+}
+
+// Returns posts as a resident is to see them, and records that they have. It's the only way that a
+// post's text reaches a reader.
+pub fn show(
+  edit state: State,
+  resident_id: Str,
+  ids: [Text],
+  asked: Language?,
+  now: Moment,
+) -> List<ShownPost> {
+  claim if succeeds {
+    result.size == ids.size and every i, it in result { it.id == ids[i] }
+  }
+
+  claim if succeeds {
+    every it in result { is_true_to(old state, resident_id, now, it) }
+  }
+
+  claim if succeeds {
+    every it in result { is_recorded(state, resident_id, it) }
+  }
+
+  // A showing that the resident can't read changes no post's counts, nor anything else about it.
+  claim if succeeds {
+    every id: Text {
+      state.posts.row(id) == (old state).posts.row(id)
+        or result.any(it => it.id == id and it.can_read)
+    }
+  }
+
+  reads = state.resident(resident_id).reads
+  shown = ids.map(id => as_shown(state, resident_id, id, asked, now))
+  for done, post in shown {
+    invariant every i in 0..done { is_recorded(state, resident_id, shown[i]) }
+    invariant every id: Text {
+      state.posts.row(id) == (old state).posts.row(id)
+        or shown.any(it => it.id == id and it.can_read)
+    }
+
+    state.edit_view(resident_id, post.id, view => view.after_showing(post.language, reads))
+  }
+
   shown
 }
 
 data Asked is http.Query { language: Language? = none }
 
-fn show_post(caller: SignedIn<Text>, request: Request, id: Str, asked: Asked) -> Response {
+fn show_post(caller: SignedIn<Text>, request: Request, id: Text, asked: Asked) -> Response {
   database.write(request, caller, (state, tx) => {
-    http.json_of(200, show(edit state, tx.user_id, id, asked.language, tx.now))
+    http.json_of(200, show(edit state, tx.user_id, [id], asked.language, tx.now)[0])
   })
 }
 
