@@ -5,6 +5,8 @@ import server/http { Request, Response, SignedIn }
 import server/saved_state { Tx }
 import server/verbs { Verbs }
 import ./languages { Language }
+import ./ranking
+import ./ranks { crowd_out, is_in_list, is_in_order, key_of, Rank }
 import ./showing { ShownPost }
 import ./state { database, front_page, State }
 import ./views { View }
@@ -21,51 +23,159 @@ data Wanted is http.Query { from: Text? = none, limit: PageSize = 20, language: 
 data Listing { posts: List<ShownPost>, next: Text? }
 Listing is Json { writes_null = true }
 
-// `position` is the store's own cursor.
-data Cursor { place: PageOfVisit, position: Text }
+// `below` is the rank that the previous page's last post had when it was shown.
+data Cursor { place: PageOfVisit, below: Rank } where place.visit > 0
 
-// A cursor that's sent out has the page that was just shown. This returns the one after it.
+fn next_text(shown: PageOfVisit, last: Rank) -> Text {
+  "{shown.visit}.{shown.page}.{last.0}.{last.1}"
+}
+
+// A page's `next` has that page's own place. This returns the one after it.
 fn Cursor.after(text: Str) -> Cursor? {
-  [visit, page, ..] = text.split('.').list() else return none
+  [visit, page, sort_key, id] = text.split('.').list() else return none
   place = PageOfVisit {
     visit: try u32.of(try visit.to_int()),
     page: try (try u32.of(try page.to_int())).checked_add(1),
   }
 
-  Cursor { place, position: try text.strip_prefix("{visit}.{page}.") }
+  if place.visit == 0 { return none }
+  Cursor { place, below: (try sort_key.to_int(), id) }
 }
-
-fn Cursor.text(self) -> Text { "{@place.visit}.{@place.page}.{@position}" }
 
 // Goes on with the visit that `from` is part of, or begins a new one.
 fn cursor_for(edit state: State, resident_id: Str, from: Text?) -> Cursor {
+  // A new visit starts above every post, on a page that leaves none out.
+  claim if from is none {
+    succeeds and result.place.page == 0 and every id: Text { key_of(state, id) < result.below.0 }
+  }
+
   last_visit = state.last_visits.get(resident_id) else 0
   if from is some(text) {
-    if Cursor.after(text) is some(cursor) and 1 <= cursor.place.visit <= last_visit {
-      return cursor
-    }
+    if Cursor.after(text) is some(cursor) and cursor.place.visit <= last_visit { return cursor }
 
     fail error.bad_request("`from` must be a page's `next`.")
   }
 
   state.last_visits.put(resident_id, last_visit + 1)
-  Cursor { place: PageOfVisit { visit: last_visit + 1, page: 0 }, position: "" }
+  Cursor { place: PageOfVisit { visit: last_visit + 1, page: 0 }, below: ranks.top }
 }
 
-fn show_page(edit state: State, tx: Tx, parent: Str, wanted: Wanted) -> Listing {
-  _ = state.resident(tx.user_id)
-  Cursor { place, position } = cursor_for(edit state, tx.user_id, wanted.from)
-  ranked = state.posts.all_by(it => it.rank).under(parent).reversed()
-  page = ranked.page<Text>(position, wanted.limit, (id, _) => {
-    if state.view(tx.user_id, id).listings.is_before(place) { none } else { id }
-  })
+fn was_listed(state: State, resident_id: Str, id: Str, place: PageOfVisit) -> Bool {
+  state.views.get((resident_id, id)) is some(view) and view.listings.is_before(place)
+}
 
-  posts = showing.show(edit state, tx.user_id, page.items, wanted.language, tx.now)
-  for id in page.items {
-    state.edit_view(tx.user_id, id, view => View { ..view, listings: view.listings.adding(place) })
+// Whether the post is in the list, and isn't one that this visit leaves out.
+spec fn is_due(state: State, resident_id: Str, parent: Str, at: Cursor, id: Str) -> Bool {
+  is_in_list(state, parent, id)
+    and not (state.views.row((resident_id, id)) is some(view) and view.listings.is_before(at.place))
+}
+
+// Returns the first posts that are due: at least `count` of them, unless the list ends first.
+fn first_due(state: State, resident_id: Str, parent: Text, at: Cursor, count: Size) -> List<Text> {
+  claim is_in_order(state, result)
+  claim every id in result {
+    is_due(state, resident_id, parent, at, id) and key_of(state, id) <= at.below.0
   }
 
-  Listing { posts, next: page.next.map(next => Cursor { place, position: next }.text()) }
+  claim every other: Text {
+    if is_due(state, resident_id, parent, at, other) and key_of(state, other) < at.below.0 {
+      result.has(other) or crowd_out(state, result, count, other)
+    }
+  }
+
+  var reach = count
+  loop {
+    ids = ranks.ranked(state, parent, at.below, reach)
+    due = ids.filter(id => not was_listed(state, resident_id, id, at.place))
+    if due.size >= count or ids.size < reach { return due }
+    reach *= 2
+  }
+}
+
+fn show_at(
+  edit state: State,
+  resident_id: Str,
+  parent: Text,
+  at: Cursor,
+  wanted: Wanted,
+  now: Moment,
+) -> Listing {
+  // The scores that are shown are the posts' own, and never rise down the page.
+  claim if succeeds {
+    every it in result.posts { showing.is_true_to(old state, resident_id, now, it) }
+  }
+
+  claim if succeeds {
+    every j in 0..result.posts.size {
+      every i in 0..j {
+        result.posts[i].reception.score >= result.posts[j].reception.score
+      }
+    }
+  }
+
+  claim if succeeds {
+    result.posts.size <= wanted.limit and every it in result.posts {
+      is_due(old state, resident_id, parent, at, it.id) and key_of(old state, it.id) <= at.below.0
+    }
+  }
+
+  // A post that's due is only left for later by a full page of posts that score at least as much.
+  claim if succeeds {
+    every other: Text {
+      if is_due(old state, resident_id, parent, at, other)
+          and key_of(old state, other) < at.below.0
+          and not result.posts.any(it => it.id == other) {
+        result.posts.size == wanted.limit
+          and result.next is not none
+          and (old state).posts.row(other) is some(post)
+          and every it in result.posts {
+            it.reception.score >= ranking.score(post.counts, ranking.age_seconds(post.posted, now))
+          }
+      }
+    }
+  }
+
+  // The later pages of this visit leave out all of these.
+  claim if succeeds {
+    every it in result.posts { is_listed_at(state, resident_id, it.id, at.place) }
+  }
+
+  due = first_due(state, resident_id, parent, at, wanted.limit + 1)
+  ids = due.first_items(wanted.limit)
+  next: Text? = if due.size > wanted.limit {
+    next_text(at.place, ranks.rank_of(state, ids[wanted.limit - 1]))
+  } else {
+    none
+  }
+
+  posts = showing.show(edit state, resident_id, ids, wanted.language, now)
+  mark_listed(edit state, resident_id, ids, at.place)
+  Listing { posts, next }
+}
+
+spec fn is_listed_at(state: State, resident_id: Str, id: Str, place: PageOfVisit) -> Bool {
+  state.views.row((resident_id, id)) is some(view) and every later: PageOfVisit {
+    if later.visit == place.visit and later.page > place.page { view.listings.is_before(later) }
+  }
+}
+
+fn mark_listed(edit state: State, resident_id: Str, ids: [Text], place: PageOfVisit) {
+  require place.visit > 0
+  claim if succeeds {
+    every id in ids { is_listed_at(state, resident_id, id, place) }
+  }
+
+  for done, id in ids {
+    invariant every i in 0..done { is_listed_at(state, resident_id, ids[i], place) }
+
+    state.edit_view(resident_id, id, view => View { ..view, listings: view.listings.adding(place) })
+  }
+}
+
+fn show_page(edit state: State, tx: Tx, parent: Text, wanted: Wanted) -> Listing {
+  _ = state.resident(tx.user_id)
+  cursor = cursor_for(edit state, tx.user_id, wanted.from)
+  show_at(edit state, tx.user_id, parent, cursor, wanted, tx.now)
 }
 
 fn show_front_page(caller: SignedIn<Text>, request: Request, wanted: Wanted) -> Response {
@@ -74,7 +184,7 @@ fn show_front_page(caller: SignedIn<Text>, request: Request, wanted: Wanted) -> 
   })
 }
 
-fn show_replies(caller: SignedIn<Text>, request: Request, id: Str, wanted: Wanted) -> Response {
+fn show_replies(caller: SignedIn<Text>, request: Request, id: Text, wanted: Wanted) -> Response {
   database.write(request, caller, (state, tx) => {
     _ = state.post(id)
     http.json_of(200, show_page(edit state, tx, id, wanted))

@@ -87,10 +87,24 @@ test "a bad cursor or page size is refused" {
     ann = sign_up("ann", [:en])
     _ = front_page_of(ann)  // So she has had a visit 1, and no other.
     for query in [
-      "from=0.0.x", "from=2.0.x", "from=x", "from=1.1", "from=-1.0.x", "from=1.4294967295.x",
-      "limit=0", "limit=101",
+      "from=0.0.5.a", "from=2.0.5.a", "from=1.0.x.a", "from=x", "from=1.1", "from=-1.0.5.a",
+      "from=1.4294967295.5.a", "limit=0", "limit=101",
     ] {
       expect ann.post("/show/front-page?{query}", "").status() == 400
+    }
+  })
+}
+
+test "a made-up rank in a cursor only chooses where the page starts" {
+  with_server(() => {
+    ann = sign_up("ann", [:en])
+    _ = front_page_of(ann)
+    _ = write_post(ann, :en, "thread")
+    for id in ["", "%00", "%C5%B5", "f".repeat(32_000)] {
+      for (sort_key, size) in [(Int.min_value(), 0), (Int.max_value(), 1)] {
+        expect ann.post("/show/front-page?from=1.0.{sort_key}.{id}", "").int_at("posts.size")
+          == size
+      }
     }
   })
 }

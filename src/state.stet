@@ -54,14 +54,14 @@ pub const front_page = ""
 
 pub data PostIndexes {
   author: store.Index<Text>,
-  rank: store.Index<(Text, Int)>,                  // by parent and sort key
+  rank: store.Index<(Text, Int, Text)>,            // by parent, sort key and id
   untranslated: store.Index<(Text, Int, Moment)>,  // by language, approval and time of posting
 }
 
 pub PostIndexes is store.Indexes<Text, Post> {
-  fn add_keys(edit self, _id: Text, post: Post) {
+  fn add_keys(edit self, id: Text, post: Post) {
     @author.add(post.author)
-    @rank.add((post.parent else front_page, ranking.sort_key(post.counts, post.posted)))
+    @rank.add((post.parent else front_page, ranking.sort_key(post.counts, post.posted), id))
     if not post.is_translated {
       @untranslated.add((post.language.name, post.counts.approval(), post.posted))
     }
