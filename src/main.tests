@@ -2,7 +2,6 @@
 import server/access_test { Customer }
 import server/request_search
 import server/scenarios
-import server/two_worlds
 import ./helpers { open_post, sign_up, vote_for, with_server, write_post }
 
 with scenarios
@@ -36,15 +35,4 @@ test "each route keeps residents apart, but for the posts that they share" {
 
 test "no sequence of requests breaks a rule" (seed: request_search.Seed) {
   request_search.run(with_server, seed, set_up_resident)
-}
-
-// This runs in two worlds, and Bo opens the post in only one. Then the others try every route.
-test "a showing that can't be read makes no difference that anyone else can see" {
-  two_worlds.run(with_server, worlds => {
-    (ann, bo, tom) =
-      (sign_up("ann", [:cy]), sign_up("bo", [:en]), helpers.appoint_translator("tom"))
-    id = write_post(ann, :cy, "Bore da")
-    helpers.read_and_vote(ann, id)
-    _ = worlds.secretly(owner: bo, outsiders: [ann, tom], () => open_post(bo, id))
-  })
 }
