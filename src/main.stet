@@ -12,6 +12,7 @@ import server/members
 import server/saved_state
 import ./accounts
 import ./posting
+import ./privacy
 import ./showing
 import ./voting
 import ./lists

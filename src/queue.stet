@@ -136,7 +136,7 @@ fn earlier_posts(state: State, id: Str) -> List<Text> {
 
 // `language` is the original's. `needs_translation` is whether those whom the entry is being
 // translated for can't read this yet.
-data Source {
+pub data Source {
   id: Text,
   author: Text,
   language: Language,
@@ -171,7 +171,7 @@ fn source(state: State, id: Str, into: Language) -> Source {
 
 fn Source.text_bytes(self) -> Int { @text.size + (@translation?.size else 0) }
 
-data Entry is Json {
+pub data Entry is Json {
   post: Source,
   into: Language,
   approval: Int,
@@ -208,13 +208,13 @@ fn entry_for(state: State, candidate: Candidate) -> Entry {
 // A page ends early once it has this much text. An entry's context is never cut short.
 const page_text_bytes = 1_000_000
 
-type PageSize = Int where 1 <= it <= 100
-data Wanted is http.Query { from: u32 = 0, limit: PageSize = 20 }
+pub type PageSize = Int where 1 <= it <= 100
+pub data Wanted is http.Query { from: u32 = 0, limit: PageSize = 20 }
 
-data QueuePage { entries: List<Entry>, next: Int? }
+pub data QueuePage { entries: List<Entry>, next: Int? }
 QueuePage is Json { writes_null = true }
 
-fn queue_page(state: State, wanted: Wanted) -> QueuePage {
+pub fn queue_page(state: State, wanted: Wanted) -> QueuePage {
   // The entries are the queue's, from `from` on, and `next` is where they stop unless that's its
   // end.
   claim if succeeds {

@@ -77,7 +77,14 @@ pub spec fn is_true_to(state: State, resident_id: Str, now: Moment, shown: Shown
     }
 }
 
-fn as_shown(state: State, resident_id: Str, id: Str, asked: Language?, now: Moment) -> ShownPost {
+// This records nothing, so package.stet keeps routes from calling it.
+pub fn as_shown(
+  state: State,
+  resident_id: Str,
+  id: Str,
+  asked: Language?,
+  now: Moment,
+) -> ShownPost {
   claim if succeeds {
     result.id == id and is_true_to(state, resident_id, now, result)
   }
@@ -118,7 +125,9 @@ pub fn show(
   now: Moment,
 ) -> List<ShownPost> {
   claim if succeeds {
-    result.size == ids.size and every i, it in result { it.id == ids[i] }
+    result.size == ids.size and every i, it in result {
+      it.id == ids[i] and it == as_shown(old state, resident_id, ids[i], asked, now)
+    }
   }
 
   claim if succeeds {
@@ -160,15 +169,18 @@ fn show_post(caller: SignedIn<Text>, request: Request, id: Text, asked: Asked) -
   })
 }
 
-data OwnView is Json { cy: Showing, en: Showing, voted: Bool }
-data ReceptionReply is Json { reception: Reception, you: OwnView }
+pub data OwnView is Json { cy: Showing, en: Showing, voted: Bool }
+pub data ReceptionReply is Json { reception: Reception, you: OwnView }
 
 // This has none of the post's text, so it isn't a showing.
-fn reception(caller: SignedIn<Text>, id: Str) -> ReceptionReply {
-  state = database.state()
-  view = state.view(caller.id, id)
+pub fn reception_for(state: State, resident_id: Str, id: Str, now: Moment) -> ReceptionReply {
+  view = state.view(resident_id, id)
   ReceptionReply {
-    reception: Reception.of(state.post(id), Clock.now()),
+    reception: Reception.of(state.post(id), now),
     you: OwnView { cy: view.cy, en: view.en, voted: view.has_voted },
   }
+}
+
+fn reception(caller: SignedIn<Text>, id: Str) -> ReceptionReply {
+  reception_for(database.state(), caller.id, id, Clock.now())
 }

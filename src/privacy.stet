@@ -1,0 +1,99 @@
+// Proves that one resident's views, votes and languages make no difference to what another is sent,
+// as long as the totals stay the same. Nothing calls this code. A new reply needs a proof here.
+import ./languages { Language, Languages }
+import ./queue
+import ./showing
+import ./state { Resident, State }
+import ./views { View }
+import ./voting
+
+// A view has its resident's showings of a post, and their vote. The post's counts are left alone.
+pub type Secret = view(post_id: Text, view: View?) | last_visit(u32) | languages(Languages)
+
+fn with_secret(state: State, owner: Str, secret: Secret) -> State {
+  var other = copy state
+  match secret {
+    :view(post_id, some(view)) => other.views.put((owner, post_id), view)
+    :view(post_id, none) => other.views.remove((owner, post_id))
+    :last_visit(number) => other.last_visits.put(owner, number)
+    :languages(reads) => if other.residents.get(owner) is some(resident) {
+      other.residents.put(owner, Resident { ..resident, reads })
+    }
+  }
+
+  other
+}
+
+// A refusal could give a secret away too, so those are compared as well.
+type Outcome<T, E> = replied(T) | refused(E)
+
+fn outcome<T, E>(f: fn() -> T fails E) -> Outcome<T, E> {
+  :replied(f() catch failure { return :refused(failure) })
+}
+
+pub fn a_shown_post_keeps_secrets(
+  state: State,
+  owner: Str,
+  secret: Secret,
+  caller: Str,
+  id: Str,
+  asked: Language?,
+  now: Moment,
+) -> ProofOnly<Bool> fails nothing {
+  claim result
+
+  if caller == owner { return proof_only(true) }
+  other = with_secret(state, owner, secret)
+  before = outcome(() => showing.as_shown(state, caller, id, asked, now))
+  after = outcome(() => showing.as_shown(other, caller, id, asked, now))
+  proof_only(identical(before, after))
+}
+
+pub type Vote = unchanged | cast | withdrawn
+
+fn after_voting(state: State, vote: Vote, caller: Str, id: Str) -> State {
+  var next = copy state
+  match vote {
+    :unchanged => {}
+    :cast => voting.add_vote(edit next, caller, id)
+    :withdrawn => voting.remove_vote(edit next, caller, id)
+  }
+
+  next
+}
+
+pub fn votes_and_receptions_keep_secrets(
+  state: State,
+  owner: Str,
+  secret: Secret,
+  vote: Vote,
+  caller: Str,
+  id: Str,
+  now: Moment,
+) -> ProofOnly<Bool> fails nothing {
+  claim result
+
+  if caller == owner { return proof_only(true) }
+  other = with_secret(state, owner, secret)
+  before =
+    outcome(() => showing.reception_for(after_voting(state, vote, caller, id), caller, id, now))
+  after =
+    outcome(() => showing.reception_for(after_voting(other, vote, caller, id), caller, id, now))
+  proof_only(identical(before, after))
+}
+
+pub fn the_queue_keeps_views_secret(
+  state: State,
+  owner: Str,
+  secret: Secret,
+  wanted: queue.Wanted,
+) -> ProofOnly<Bool> fails nothing {
+  claim result
+
+  // That would change `locked_out`, which is a total. privacy.tests swaps two residents' languages.
+  if secret is :languages(_) { return proof_only(true) }
+  other = with_secret(state, owner, secret)
+  before = outcome(() => queue.queue_page(state, wanted))
+  after = outcome(() => queue.queue_page(other, wanted))
+  proof_only(identical(before, after))
+}
