@@ -48,6 +48,6 @@ SPEC.md is a short brief. Each of these is a guess that the owner may want to ch
 - A name is only a name, even if it looks like an email address. The admin should ask a translator
   what theirs is before appointing them.
 - The admin may translate too, and is a resident only once they've stated their languages.
-- If the server stops while a resident drops a language, some of their showings in it may already
-  have stopped counting. Sending the request again finishes the job.
+- If the server stops or its disk fails while a resident drops a language, they may keep it though
+  some of their showings in it have stopped counting. Sending the request again finishes the job.
 - Nobody is sent another resident's languages, views or votes, apart from the totals.

@@ -39,8 +39,11 @@ fn sign_in(request: http.SignInRequest) -> auth.SignIn<Text> {
   members.identify_caller(request, database.members())
 }
 
-// HOSTS lists the names that the server answers to, and DATA is the folder for its data.
-fn main() {
+fn main() { serve(reading.Batch { views: 1_000 }) }
+
+// HOSTS lists the names that the server answers to, and DATA is the folder for its data. `batch` is
+// a parameter so that tests can fill several with a few views.
+pub fn serve(batch: reading.Batch) {
   system.private_file_modes()  // so that this machine's other users can't read what it saves
   host = settings.host("HOST") else "127.0.0.1"
   port = settings.port("PORT") else 8080
@@ -53,7 +56,7 @@ fn main() {
 
   // Check the settings first, since opening the data may upgrade it, and that can't be undone.
   http_config.validate(host)
-  with saved_state.Store = database.open() {
+  with saved_state.Store = database.open(), settings.Given = settings.give(batch) {
     members.add_admin_from_env("ADMIN_NAME", "ADMIN_PASSWORD", database, role: roles.admin)
     cores.each(config.core_count(port), _ => {
       http.serve(

@@ -1,6 +1,7 @@
 // Changing which languages one reads. Dropping a language is taken to mean that the resident never
 // could read it, so what they were shown in it stops counting.
 import json { Json }
+import settings
 import server/http { Request, Response, SignedIn }
 import server/rules
 import server/saved_state { Tx }
@@ -13,7 +14,7 @@ pub fn add_routes(edit router: http.Router<Text>) {
 }
 
 // Other writers wait for a change, so a long history is corrected this many views at a time.
-const views_per_change = 1_000
+pub data Batch { views: Int } where views > 0
 
 // Marks up to `limit` of a resident's showings in this language as ones that they couldn't read.
 fn discount_showings(edit state: State, resident_id: Str, language: Language, limit: Int) {
@@ -26,6 +27,7 @@ fn discount_showings(edit state: State, resident_id: Str, language: Language, li
 // Corrects all but the last batch. If the server stops partway, the resident still has their old
 // languages, and sending the request again finishes the job.
 fn discount_backlog(caller: SignedIn<Text>, language: Language) {
+  views_per_change = settings.Given<Batch>.get().views
   while database.state().readable_showings(caller.id, language) > views_per_change {
     database.change(caller, (state, tx) => {
       discount_showings(edit state, tx.user_id, language, views_per_change)
