@@ -1,3 +1,4 @@
+import tasks
 import server/scenarios { TestClient, day, move_clock }
 import ./helpers {
   counts_of, each_text, read_and_vote, sign_up, with_server, write_post, write_reply,
@@ -79,6 +80,24 @@ test "paging repeats no post, however many other visits the resident makes in be
     rest = bo.post("/show/front-page?from={first.text_at("next")}", "")
     expect each_text(first, "posts", "text") == ["c"]
     expect each_text(rest, "posts", "text") == left
+  })
+}
+
+test "visits that run at the same time each show every post once" {
+  with_server(() => {
+    (ann, bo, cai) = (sign_up("ann", [:en]), sign_up("bo", [:en]), sign_up("cai", [:en]))
+    for text in ["a", "b", "c"] { read_and_vote(ann, write_post(ann, :en, text)) }
+    visits = simulate(only: [], () => tasks.map([bo, bo, cai], resident => {
+      var seen = List<Text>(), from = ""
+      loop {
+        page = resident.post("/show/front-page?limit=1&from={from}", "")
+        seen.append(each_text(page, "posts", "text"))
+        if page.json_at("next") == "null" { return seen }
+        from = page.text_at("next")
+      }
+    }))
+
+    for seen in visits { expect seen.sorted() == ["a", "b", "c"] }
   })
 }
 
