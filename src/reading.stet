@@ -16,10 +16,22 @@ pub fn add_routes(edit router: http.Router<Text>) {
 // Other writers wait for a change, so a long history is corrected this many views at a time.
 pub data Batch { views: Int } where views > 0
 
+spec fn is_no_worse_off(before: State, after: State, id: Str) -> Bool {
+  was = before.posts.row(id) else return true
+  after.posts.row(id) is some(post)
+    and post.counts.votes == was.counts.votes
+    and post.counts.readers <= was.counts.readers
+}
+
 // Marks up to `limit` of a resident's showings in this language as ones that they couldn't read.
 fn discount_showings(edit state: State, resident_id: Str, language: Language, limit: Int) {
+  // Dropping a language never counts against a post: its votes stand, and it gains no readers.
+  claim every id: Text { is_no_worse_off(old state, state, id) }
+
   counted = state.views.all_with_key(it => it.readable, (resident_id, language.name))
   for (_, post_id) in counted.limit(limit).keys() {
+    invariant every id: Text { is_no_worse_off(old state, state, id) }
+
     state.edit_view(resident_id, post_id, view => view.with_showing(language, :unreadable))
   }
 }

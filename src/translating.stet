@@ -19,6 +19,13 @@ fn save_translation(edit state: State, translator_id: Str, post_id: Str, new: Ne
     state.posts.row(id)?.counts == (old state).posts.row(id)?.counts
   }
 
+  claim succeeds
+    == ((old state).can_read(translator_id, :cy)
+      and (old state).can_read(translator_id, :en)
+      and (old state).posts.row(post_id) is some(stored)
+      and stored.language != new.language)
+  claim if succeeds { state.translations.row(post_id)?.text == new.text }
+
   if not Language.all.all(language => state.can_read(translator_id, language)) {
     fail error.forbidden("A translator has to read both languages.", code: "not_bilingual")
   }

@@ -10,7 +10,19 @@ pub fn add_routes(edit router: http.Router<Text>) {
   router.write("DELETE /posts/:id/vote", withdraw_vote)
 }
 
+spec fn has_voted(state: State, resident_id: Str, post_id: Str) -> Bool {
+  state.views.row((resident_id, post_id))?.has_voted == true
+}
+
 pub fn add_vote(edit state: State, resident_id: Str, post_id: Str) {
+  // The rules on stored data would hold if every vote were refused, or ignored.
+  claim succeeds
+    == ((old state).posts.row(post_id) is not none
+      and (old state).views.row((resident_id, post_id)) is some(view)
+      and (view.cy is :readable or view.en is :readable or view.has_voted))
+  claim if succeeds { has_voted(state, resident_id, post_id) }
+  claim state.posts.row(post_id)?.counts.readers == (old state).posts.row(post_id)?.counts.readers
+
   _ = state.post(post_id)
   if not state.view(resident_id, post_id).is_reader() {
     fail error.conflict("You haven't been shown this in a language that you read.", code: "unread")
@@ -20,6 +32,9 @@ pub fn add_vote(edit state: State, resident_id: Str, post_id: Str) {
 }
 
 pub fn remove_vote(edit state: State, resident_id: Str, post_id: Str) {
+  claim succeeds == ((old state).posts.row(post_id) is not none)
+  claim if succeeds { not has_voted(state, resident_id, post_id) }
+
   state.edit_view(resident_id, post_id, view => View { ..view, has_voted: false })
 }
 
