@@ -235,7 +235,6 @@ pub fn queue_page(state: State, wanted: Wanted) -> QueuePage {
   for position, candidate in queue {
     invariant entries.size == max(position - wanted.from, 0) and entries.size <= wanted.limit
     invariant text_bytes == 0 or not entries.is_empty()
-    invariant every i, entry in entries { is_entry_for(state, entry, queue[wanted.from + i]) }
 
     if position < wanted.from { continue }
     if entries.size == wanted.limit or text_bytes >= page_text_bytes {

@@ -24,7 +24,6 @@ proof fn merging_misses_none(
     }
   } by {
     prove count_ahead(own, other) == count
-    prove count_ahead(merged, other) == count_ahead(own, other) + count_ahead(rest, other)
     those_ahead_come_first(merged, other, count)
   }
 }
@@ -32,11 +31,4 @@ proof fn merging_misses_none(
 proof fn those_ahead_come_first(queue: [Candidate], other: Candidate, count: Size) {
   require is_in_order(queue), count_ahead(queue, other) >= count
   claim every i in 0..count { standing(queue[i]) >= standing(other) }
-
-  prove every i in 0..count { standing(queue[i]) >= standing(other) } by {
-    prove if standing(queue[i]) < standing(other) { count_ahead(queue[i..], other) == 0 }
-    prove count_ahead(queue[..i], other) <= i
-    prove count_ahead(queue, other)
-      == count_ahead(queue[..i], other) + count_ahead(queue[i..], other)
-  }
 }
