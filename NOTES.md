@@ -13,6 +13,8 @@ SPEC.md is a short brief. Each of these is a guess that the owner may want to ch
   translation could sink somebody else's post.
 - **Which earlier replies are needed to understand a post?** The chain that it answers, back to the
   start of its thread, and not the other replies beside those.
+- **How many visits can one resident have going?** Each post remembers the four newest that showed
+  it to them. An older visit leaves that post out, since it might otherwise repeat it.
 - **Can anything be taken down?** No. The brief has no moderation, editing or closing of accounts.
   A public forum would need them before it opened.
 

@@ -10,7 +10,7 @@ and the open questions.
     ADMIN_NAME=council ADMIN_PASSWORD='choose a long password' tmp/main
 
 It listens on 127.0.0.1:8080 and saves its data in data/. `HOST`, `PORT` and `DATA` change those.
-All the data is also held in memory: 100,000 short posts and a million views took 190 MB.
+All the data is also held in memory: 100,000 short posts and a million views took about 180 MB.
 
 Here Siân posts in Welsh and votes, and then translates her post for Bob, who reads only English:
 
@@ -75,23 +75,57 @@ write 10,000 posts.
 
 ## What's proved, and what's only tested
 
-Proved, taking the store and sign-in on trust:
-- Showing you a post in a language that you don't read changes no post's counts. The version that
-  you're shown is the one that's recorded.
-- In every change, a post's readers and votes move exactly as its residents' views do. A resident
-  has one view for both versions, which is worth at most one reader and one vote.
+The proofs take the store and sign-in on trust. Those about a reply stop at the record that the route
+turns into JSON, and rely on its handler to pass the real caller.
+
+Proved of every change, whichever route makes it:
+- A post's readers and votes move exactly as its residents' views do. A resident has one view for
+  both versions, which is worth at most one reader and one vote.
+- A showing only starts to count in a language that its resident reads.
 - Only a post's reader can vote for it, and nobody can change another's languages, views or votes.
-- Posts with the same counts and age have the same score, whatever their language, and the key that
-  lists are sorted by puts posts in order of score.
+- A post's words, author, language and age never change.
+
+Proved of showings, votes and scores:
+- Showing you a post in a language that you don't read changes no post's counts. The version that
+  you're shown is the one that's recorded, and it comes with the post's own counts and score.
+- A reader's vote is accepted, and so is taking it back. A translator who reads both languages can
+  translate any post, and that changes no counts.
+- When the showings in a dropped language stop counting, no post loses a vote or gains a reader.
+- Posts with the same counts and age have the same score, whatever their language.
 - `approval` is the Wilson bound to a millionth, and is never above the share of readers who voted.
   A vote never lowers it, and a reader who doesn't vote never raises it.
-- A post's words, author, language and age never change, and translating it changes no counts.
-- The chain of posts that's found for a queue entry runs from the start of its thread to its
-  parent, with none missing.
+
+Proved of a page of the front page or of replies:
+- Its posts belong to that list, and the scores that it shows never rise down the page.
+- A first page leaves a post out only if it's full of posts that score at least as much, and it then
+  has a `next`. The same goes for a later page, among the posts that score less than its cursor,
+  apart from those that the visit is taken to have shown already.
+- Each post is marked so that the visit's later pages leave it out, and marking it for another visit
+  doesn't undo that.
+- Only tested: the order of posts with equal scores, that no page has a post twice, that `next` is
+  the right place, that nothing else erases a mark, and that a visit is taken to have shown only the
+  posts that NOTES.md says.
+
+Proved of the translators' queue:
+- It has only untranslated posts, with their true `approval`, `locked_out` and `priority`, in the
+  order that NOTES.md gives. Cutting it short drops no post that's ahead of one that it keeps.
+- A page has the queue's entries from `from` on, and `next` is null only at the queue's end.
+- An entry's `context` runs from the start of its thread to its parent with none missing, and has
+  each post's own words, its translation and whether it needs one.
+- Only tested: that no post comes twice, the order of posts that tie and were posted at the same
+  moment, that pages of different sizes agree, and that a translator's request isn't refused.
+
+Proved of privacy, as long as the totals stay the same:
+- Another resident's views, votes and languages make no difference to a post as it's shown to you,
+  to its reception, or to whether your vote is accepted. Their views and votes make none to the queue.
+- Only tested: that the same goes for which posts are on a page, for the other routes, and for who
+  reads which language in the queue, and that the log doesn't say which post anyone read. Nothing
+  checks how long a reply takes. In a small forum, the totals themselves may give someone away.
 
 Checked on every write, which is refused if it fails: only a translator translates, no showing still
 counts in a language that its resident has dropped, and nobody has over 10,000 posts.
 
-Only tested: what's in the queue and its order, the pages of each list, the JSON that's sent, who may
-call each route, and requests that race or meet a crash. Generated sequences of requests are compared
-with a plain model, and test/run.stet runs the built server at its largest sizes.
+Also only tested: the JSON that's sent, who may call each route, and requests that race or meet a
+crash, including between the batches in which a language is dropped. Generated sequences of requests
+are compared with a plain model, which pages through the lists and the queue, and test/run.stet runs
+the built server at its largest sizes.
