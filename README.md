@@ -103,8 +103,8 @@ Proved of a page of the front page or of replies:
 - Each post is marked so that the visit's later pages leave it out, and marking it for another visit
   doesn't undo that.
 - Only tested: the order of posts with equal scores, that no page has a post twice, that `next` is
-  the right place, that nothing else erases a mark, and that a visit is taken to have shown only the
-  posts that NOTES.md says.
+  the right place, that nothing else erases a mark, that a visit is taken to have shown only the
+  posts that NOTES.md says, and that a resident's request to be shown posts isn't refused.
 
 Proved of the translators' queue:
 - It has only untranslated posts, with their true `approval`, `locked_out` and `priority`, in the
