@@ -33,8 +33,10 @@ fn History.still_counting(self) -> Int {
   expect counts_of(@bo, @liked) == (2, 1) and counts_of(@bo, @english) == (2, 0)
   var counting = 0
   for id in @welsh {
-    is_counted = @bo.get("/posts/{id}/reception").text_at("you.cy") == "readable"
-    expect counts_of(@bo, id) == (if is_counted { 2 } else { 1 }, 0)
+    reply = @bo.get("/posts/{id}/reception")
+    is_counted = reply.text_at("you.cy") == "readable"
+    expect reply.int_at("reception.readers") == if is_counted { 2 } else { 1 }
+    expect reply.int_at("reception.votes") == 0
     if is_counted { counting += 1 }
   }
 
@@ -61,13 +63,27 @@ test "a crash between batches leaves the old languages, and asking again finishe
   })
 }
 
+test "the job is finished even if the client hangs up between batches" {
+  scenarios.run(main, () => {
+    past = history()
+    set_disk_fault(:slow(1s))
+    expect History { ..past, bo: past.bo.with_timeout(1.5s) }.drop_welsh().end is not :status(_)
+    expect past.reads_welsh() and past.still_counting() > 0
+    wait(10s)
+    expect not past.reads_welsh() and past.still_counting() == 0
+  })
+}
+
 test "whatever fails, no showing counts in a language that has been dropped" {
   set_time_limit(120s)
   scenarios.run(main, () => {
     past = history()
     reply = simulate(() => past.drop_welsh())
-    if reply.end is :status(204) { expect not past.reads_welsh() }
-    expect past.still_counting() == 0 or past.reads_welsh()
+
+    // If the connection broke, the server may still be at work, so the languages are read first.
+    (reads_welsh, counting) = (past.reads_welsh(), past.still_counting())
+    if reply.end is :status(204) { expect not reads_welsh }
+    expect reads_welsh or counting == 0
 
     expect past.drop_welsh().status() == 204
     expect not past.reads_welsh() and past.still_counting() == 0
