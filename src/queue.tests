@@ -78,3 +78,19 @@ test "the queue comes in pages" {
     expect tom.get("/translation-queue?from=-1").status() == 400
   })
 }
+
+test "a translator who translates each page before asking for the next misses no post" {
+  with_server(() => {
+    tom = appoint_translator("tom")
+    for text in ["a", "b", "c", "d", "e"] { _ = write_post(tom, :cy, text) }
+
+    first = tom.get("/translation-queue?limit=2")
+    expect each_text(first, "entries", "post.text") == ["e", "d"]
+    for id in each_text(first, "entries", "post.id") {
+      expect put_translation(tom, id, :en, "done").status() == 204
+    }
+
+    second = tom.get("/translation-queue?limit=2&from={first.text_at("next")}")
+    expect each_text(second, "entries", "post.text") == ["c", "b"]
+  })
+}
