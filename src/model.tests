@@ -24,6 +24,7 @@ type Action =
   | read_and_vote(Who, Which)
   | withdraw(Who, Which)
   | translate(Which)
+  | work_on_queue(Limit, Which)  // reads its next page, and translates up to this many of the posts
   | restate(Who, Reads)
   | next_day
   | crash
@@ -43,6 +44,10 @@ data Bookmark {
   after: (Int, Int)? = none,
 }
 
+// A translator's pass through the queue. Both lists have posts with their approval. A post that's
+// translated or whose approval changes leaves them, since the pass then promises nothing about it.
+data Pass { from: Text? = none, to_send: List<(Int, Int)>, sent: List<(Int, Int)> = [] }
+
 type Model {
   clients: List<TestClient>,
   translator: TestClient,
@@ -54,6 +59,7 @@ type Model {
   visits: Int = 0,
   bookmarks: List<Bookmark> = [],
   listed: List<(Bookmark, Int)> = [],  // each post that a page has shown
+  pass: Pass? = none,
 }
 
 fn opposite(language: Language) -> Language {
@@ -173,6 +179,54 @@ fn Model.vote(edit self, who: Who, post: Int) {
   if may_vote { @votes.push_unique((who, post)) }
 }
 
+fn Model.translate(edit self, post: Int) {
+  into = opposite(@posts[post].language)
+  expect put_translation(@translator, @posts[post].id, into, "other {post}").status() == 204
+  @posts[post].is_translated = true
+}
+
+fn Model.waiting(self) -> List<(Int, Int)> { @queue().map(post => (post, @approval(post))) }
+
+fn Model.queue_page(self, from: Text?, limit: Int) -> Reply {
+  query = if from is some(next) { "&from={next}" } else { "" }
+  @translator.get("/translation-queue?limit={limit}{query}")
+}
+
+// Goes on with the pass, or begins one, and returns the page's posts. Whatever has happened since
+// the last page, a post that has kept its approval has to come exactly once, and in its turn.
+fn Model.read_queue(edit self, limit: Int) -> List<Int> {
+  waiting = @waiting()
+  pass = @pass.take() else Pass { to_send: waiting }
+  page = @queue_page(pass.from, limit)
+  entries = each_text(page, "entries", "post.id").map(id => {
+    waiting.first_where(it => @posts[it.0].id == id) else panic("only waiting posts are queued")
+  })
+
+  for i, entry in entries { @compare_entry(page, "entries.{i}", entry.0) }
+  expect entries == waiting.filter(it => entries.has(it))
+  expect not entries.any(it => pass.sent.has(it))
+
+  to_send = pass.to_send.filter(it => not entries.has(it))
+  if page.json_at("next") == "null" {
+    expect to_send == [] and entries.size <= limit
+  } else {
+    expect entries.size == limit
+    last = waiting.find(entries[limit - 1]) else panic("the entries were found there")
+    expect not waiting[..last].any(it => to_send.has(it))
+    @pass = Pass { from: page.text_at("next"), to_send, sent: pass.sent + entries }
+  }
+
+  entries.map(it => it.0)
+}
+
+fn Model.forget_moved_posts(edit self) {
+  waiting = @waiting()
+  if edit @pass is some(pass) {
+    pass.to_send.retain(it => waiting.has(it))
+    pass.sent.retain(it => waiting.has(it))
+  }
+}
+
 fn Model.act(edit self, action: Action) {
   count = @posts.size
   match action {
@@ -198,12 +252,10 @@ fn Model.act(edit self, action: Action) {
       expect @clients[who].delete("/posts/{@posts[which % count].id}/vote").status() == 204
       @votes.retain(it => it != (who, which % count))
     }
-    :translate(which) => {
-      edit post = @posts[which % count]
-      saved =
-        put_translation(@translator, post.id, opposite(post.language), "other {which % count}")
-      expect saved.status() == 204
-      post.is_translated = true
+    :translate(which) => @translate(which % count)
+    :work_on_queue(limit, most) => {
+      page = @read_queue(limit)
+      for post in page.first_items(most) { @translate(post) }
     }
     :restate(who, stated) => {
       reads: List<Language> = match stated {
@@ -225,6 +277,8 @@ fn Model.act(edit self, action: Action) {
       start([])
     }
   }
+
+  @forget_moved_posts()
 }
 
 fn Model.compare_source(self, page: Reply, path: Str, post: Int, into: Language) {
@@ -250,12 +304,14 @@ fn Model.compare_entry(self, page: Reply, path: Str, post: Int) {
 // The server looks at only as many posts of each language as a page needs, so small pages matter.
 fn Model.compare_queue(self, limit: Int) {
   queue = @queue()
-  for from in 0..max(queue.size, 1) by limit {
-    page = @translator.get("/translation-queue?from={from}&limit={limit}")
-    expected = queue[from..].first_items(limit)
+  var from: Text? = none
+  for done in 0..max(queue.size, 1) by limit {
+    page = @queue_page(from, limit)
+    expected = queue[done..].first_items(limit)
     expect page.int_at("entries.size") == expected.size
     for i, post in expected { @compare_entry(page, "entries.{i}", post) }
-    expect page.json_at("next") == if from + limit < queue.size { "{from + limit}" } else { "null" }
+    expect (page.json_at("next") == "null") == (done + limit >= queue.size)
+    if done + limit < queue.size { from = page.text_at("next") }
   }
 }
 
@@ -276,6 +332,7 @@ fn check_against_model(opening: List<Action>, actions: Actions) {
       model.compare()
     }
 
+    if model.pass is not none { _ = model.read_queue(100) }
     for bookmark in copy model.bookmarks { model.read_page(bookmark, 100) }
     model.browse(2, none, 100)
     model.compare()
@@ -303,5 +360,6 @@ test "the server agrees with the model where posts have votes, and visits are un
 
   for post in 0..6 { opening.push(:read_and_vote(2, post)) }
   opening.append([:read_and_vote(1, 1), :browse(0, none, 2), :browse(0, 0, 1), :browse(0, none, 1)])
+  opening.push(:work_on_queue(2, 0))
   check_against_model(opening, actions)
 }
