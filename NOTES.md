@@ -40,7 +40,9 @@ SPEC.md is a short brief. Each of these is a guess that the owner may want to ch
   visits the reader has going, as in other tabs. Until they start again, they miss a post that rises
   past their place, or that four newer visits of theirs have shown them. A page that's asked for
   twice counts as shown both times.
-- The queue's pages go by position, so they shift as posts are translated.
+- Paging through the queue gives each waiting post once, whatever is translated meanwhile and
+  whoever joins. Until they start again, a translator misses a post that's written or rises ahead of
+  their place, and may be sent one again if it has fallen.
 - Age doesn't lower a post's priority in the queue. Ties go to the post that more residents can't
   read, then to the higher approval, and then to the newer.
 - Reading the queue counts as no showing. Its page ends early after a megabyte of text, but an

@@ -109,11 +109,12 @@ Proved of a page of the front page or of replies:
 Proved of the translators' queue:
 - It has only untranslated posts, with their true `approval`, `locked_out` and `priority`, in the
   order that NOTES.md gives. Cutting it short drops no post that's ahead of one that it keeps.
-- A page has the queue's entries from `from` on, and `next` is null only at the queue's end.
+- A page has the first entries after its `from`. Its `next` is past those, passes over no post that
+  wasn't sent, and is null only at the queue's end.
 - An entry's `context` runs from the start of its thread to its parent with none missing, and has
   each post's own words, its translation and whether it needs one.
-- Only tested: that no post comes twice, the order of posts that tie and were posted at the same
-  moment, that pages of different sizes agree, and that a translator's request isn't refused.
+- Only tested: that no post comes twice, all of the above for posts that tie and were posted at the
+  same moment, that `next` is read back as it was sent, and that a translator's request isn't refused.
 
 Proved of privacy, as long as the totals stay the same:
 - Another resident's views, votes and languages make no difference to a post as it's shown to you,

@@ -14,6 +14,7 @@ fn set_up_resident(name: Str) -> Customer {
   translator = helpers.appoint_translator("{name}_translator")
   _ = helpers.put_translation(translator, id, :en, "Good morning from {name}")
   _ = helpers.write_reply(resident, id, :en, "Hello from {name}")
+  _ = translator.get("/translation-queue?from=_")
   helpers.state_languages(resident, [:en, :cy])
   Customer {
     people: [resident],
@@ -29,6 +30,7 @@ test "each route keeps residents apart, but for the posts that they share" {
   access_test.run(with_server, set_up_resident, [
     :shared("/show/*"),
     :shared("/posts/*"),
+    :shared_reply("GET /translation-queue"),
     :shared_table("posts"),
   ])
 }

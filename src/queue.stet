@@ -4,16 +4,20 @@ part proofs/queue
 
 import json { Json }
 import server/http { Request }
+import server/store
 import server/verbs { Verbs }
 import ./languages { Language }
+import ./queue_cursor { Cursor, Place }
 import ./ranking { Count, Share }
 import ./roles { Translator }
-import ./state { database, Resident, State }
+import ./state { database, Post, Resident, State }
 
 pub fn add_routes(edit router: http.Router<Text>) { router.read("GET /translation-queue", list) }
 
 // `locked_out` is the number of residents who don't read the post's language.
-data Candidate { id: Text, posted: Moment, approval: Share, locked_out: Count }
+data Candidate { id: Text, language: Language, posted: Moment, approval: Share, locked_out: Count }
+
+fn Candidate.place(self) -> Place { Place { approval: @approval, posted: @posted, id: @id } }
 
 // A cautious estimate of how many more residents would approve of the post, in millionths.
 fn Candidate.priority(self) -> Int { @approval * @locked_out }
@@ -41,20 +45,42 @@ spec fn is_untranslated(state: State, language: Language, id: Str) -> Bool {
   state.posts.row(id) is some(post) and not post.is_translated and post.language == language
 }
 
-// Whether this is an untranslated post in that language, with its true figures.
-spec fn is_waiting(state: State, language: Language, it: Candidate) -> Bool {
-  is_untranslated(state, language, it.id)
+// Whether this is an untranslated post, with its true figures.
+spec fn is_waiting(state: State, it: Candidate) -> Bool {
+  is_untranslated(state, it.language, it.id)
     and state.posts.row(it.id) is some(post)
     and it.posted == post.posted
     and it.approval == post.counts.approval()
-    and it.locked_out == non_readers(state, language).size()
+    and it.locked_out == non_readers(state, it.language).size()
 }
 
-// Whether a post that's waiting in this language is only left out of `queue` when that has `count`
+// Whether the post is behind, or ahead of, the last that was sent in its language. One that ties
+// with it is neither. Its id then decides, and the prover can't follow that.
+spec fn is_behind(cursor: Cursor, it: Candidate) -> Bool {
+  last = cursor.last_sent(it.language) else return true
+  (it.approval, it.posted) < (last.approval, last.posted)
+}
+
+spec fn is_ahead_of(cursor: Cursor, it: Candidate) -> Bool {
+  last = cursor.last_sent(it.language) else return false
+  (it.approval, it.posted) > (last.approval, last.posted)
+}
+
+spec fn is_due(state: State, from: Cursor, it: Candidate) -> Bool {
+  is_waiting(state, it) and is_behind(from, it)
+}
+
+// Whether a post that's due in this language is only left out of `queue` when that has `count`
 // others, none of which is behind it.
-spec fn misses_none(state: State, language: Language, queue: [Candidate], count: Int) -> Bool {
+spec fn misses_none(
+  state: State,
+  from: Cursor,
+  language: Language,
+  queue: [Candidate],
+  count: Int,
+) -> Bool {
   every other: Candidate {
-    if is_waiting(state, language, other) and not queue.has(other) {
+    if other.language == language and is_due(state, from, other) and not queue.has(other) {
       queue.size == count and every it in queue { standing(it) >= standing(other) }
     }
   }
@@ -65,47 +91,72 @@ spec fn index_key(state: State, id: Str) -> (Int, Moment) {
   (post.counts.approval(), post.posted)
 }
 
-fn best_liked(state: State, language: Language, count: Size) -> List<Text> {
-  claim every id in result { is_untranslated(state, language, id) }
+type IndexEnd = store.Prefix<(Text, Int, Moment, Text)>
+
+fn index_end(language: Language, last_sent: Place?) -> IndexEnd? {
+  last = try last_sent
+  end: IndexEnd = (language.name, last.approval, last.posted, last.id)
+  end
+}
+
+spec fn is_before(state: State, language: Language, end: IndexEnd?, id: Text) -> Bool {
+  is_untranslated(state, language, id)
+    and state.posts.row(id) is some(post)
+    and if end is some(key) {
+      key.follows((language.name, post.counts.approval(), post.posted, id))
+    }
+}
+
+fn best_liked(state: State, language: Language, end: IndexEnd?, count: Size) -> List<Text> {
+  claim every id in result { is_before(state, language, end, id) }
   claim every other: Text {
-    if is_untranslated(state, language, other) and not result.has(other) { result.size == count }
+    if is_before(state, language, end, other) and not result.has(other) { result.size == count }
   }
 
   claim every other: Text {
-    if is_untranslated(state, language, other) and not result.has(other) {
+    if is_before(state, language, end, other) and not result.has(other) {
       every id in result { index_key(state, id) >= index_key(state, other) }
     }
   }
 
-  state.posts.all_by(it => it.untranslated).under(language.name).reversed().limit(count).keys()
+  state.posts
+    .all_by(it => it.untranslated)
+    .under(language.name)
+    .before(end)
+    .reversed()
+    .limit(count)
+    .keys()
 }
 
-fn leaders_in(state: State, language: Language, count: Size) -> List<Candidate> {
-  claim every it in result { is_waiting(state, language, it) }
-  claim misses_none(state, language, result, count)
+fn leaders_in(state: State, from: Cursor, language: Language, count: Size) -> List<Candidate> {
+  claim every it in result { is_waiting(state, it) and not is_ahead_of(from, it) }
+  claim misses_none(state, from, language, result, count)
 
+  end = index_end(language, from.last_sent(language))
+  proof the_walk_starts_at_the_cursor(state, from, language)
   locked_out: Count = state.residents.count_by(it => it.cannot_read, language.name)
-  best_liked(state, language, count).map(id => {
+  best_liked(state, language, end, count).map(id => {
     post = state.posts.get(id) else panic("the index has just found it")
-    Candidate { id, posted: post.posted, approval: post.counts.approval(), locked_out }
+    Candidate { id, language, posted: post.posted, approval: post.counts.approval(), locked_out }
   })
 }
 
-// Returns the first `count` posts of the queue. Within one language, its order is the index's, so
-// only that many of each language have to be compared.
-fn leaders(state: State, count: Size) -> List<Candidate> {
+// Returns the first `count` posts of the queue that come after `from`. Within one language, its
+// order is the index's, so only that many of each language have to be compared.
+fn leaders(state: State, from: Cursor, count: Size) -> List<Candidate> {
   claim result.size <= count and is_in_order(result)
-  claim every it in result { is_waiting(state, :cy, it) or is_waiting(state, :en, it) }
-  claim misses_none(state, :cy, result, count) and misses_none(state, :en, result, count)
+  claim every it in result { is_waiting(state, it) and not is_ahead_of(from, it) }
+  claim misses_none(state, from, :cy, result, count)
+    and misses_none(state, from, :en, result, count)
 
-  (welsh, english) = (leaders_in(state, :cy, count), leaders_in(state, :en, count))
+  (welsh, english) = (leaders_in(state, from, :cy, count), leaders_in(state, from, :en, count))
   spec cy = welsh
   spec en = english
   var candidates = welsh + english
   candidates.sort_by(it => (it.priority(), it.locked_out, it.approval, it.posted, it.id[..]))
   candidates.reverse()
-  proof merging_misses_none(state, :cy, cy, en, candidates, count)
-  proof merging_misses_none(state, :en, en, cy, candidates, count)
+  proof merging_misses_none(state, from, :cy, cy, en, candidates, count)
+  proof merging_misses_none(state, from, :en, en, cy, candidates, count)
   candidates.truncate(count)
   candidates
 }
@@ -209,20 +260,32 @@ fn entry_for(state: State, candidate: Candidate) -> Entry {
 const page_text_bytes = 1_000_000
 
 pub type PageSize = Int where 1 <= it <= 100
-pub data Wanted is http.Query { from: u32 = 0, limit: PageSize = 20 }
+pub data Wanted is http.Query { from: Cursor? = none, limit: PageSize = 20 }
 
-pub data QueuePage { entries: List<Entry>, next: Int? }
+pub data QueuePage { entries: List<Entry>, next: Cursor? }
 QueuePage is Json { writes_null = true }
 
 pub fn queue_page(state: State, wanted: Wanted) -> QueuePage {
-  // The entries are the queue's, from `from` on, and `next` is where they stop unless that's its
-  // end.
+  // The entries are the queue's first after `from`. Unless they're its last, `next` is past them.
   claim if succeeds {
-    queue = leaders(state, Int(wanted.from) + wanted.limit + 1)
-    end = wanted.from + result.entries.size
-    (result.entries.is_empty() or end <= queue.size)
-      and (every i, entry in result.entries { is_entry_for(state, entry, queue[wanted.from + i]) })
-      and if end < queue.size { result.next == end } else { result.next is none }
+    queue = leaders(state, wanted.from else Cursor {}, wanted.limit + 1)
+    result.entries.size <= queue.size
+      and (every i, entry in result.entries { is_entry_for(state, entry, queue[i]) })
+      and match result.next {
+        none => result.entries.size == queue.size
+        some(next) => result.entries.size < queue.size
+          and every i in 0..result.entries.size { not is_behind(next, queue[i]) }
+      }
+  }
+
+  // `next` passes over no post that wasn't sent.
+  claim if succeeds {
+    every other: Candidate {
+      if is_due(state, wanted.from else Cursor {}, other)
+          and not result.entries.any(it => it.post.id == other.id) {
+        result.next is some(next) and not is_ahead_of(next, other)
+      }
+    }
   }
 
   // So following `next` always gets further.
@@ -230,20 +293,27 @@ pub fn queue_page(state: State, wanted: Wanted) -> QueuePage {
     result.entries.size <= wanted.limit and (result.next is none or not result.entries.is_empty())
   }
 
-  var entries = List<Entry>(), text_bytes = 0
-  queue = leaders(state, Int(wanted.from) + wanted.limit + 1)
-  for position, candidate in queue {
-    invariant entries.size == max(position - wanted.from, 0) and entries.size <= wanted.limit
+  from = wanted.from else Cursor {}
+  var entries = List<Entry>(), text_bytes = 0, cursor = copy from
+  queue = leaders(state, from, wanted.limit + 1)
+  for done, candidate in queue {
+    invariant entries.size == done and entries.size <= wanted.limit
     invariant text_bytes == 0 or not entries.is_empty()
+    invariant every i in 0..done { not is_behind(cursor, queue[i]) }
+    invariant every other: Candidate {
+      if is_due(state, from, other) and is_ahead_of(cursor, other) {
+        any i in 0..done { standing(other) > standing(queue[i]) }
+      }
+    }
 
-    if position < wanted.from { continue }
     if entries.size == wanted.limit or text_bytes >= page_text_bytes {
-      return QueuePage { entries, next: position }
+      return QueuePage { entries, next: cursor }
     }
 
     entry = entry_for(state, candidate)
     text_bytes += entry.post.text_bytes() + entry.context.sum(earlier => earlier.text_bytes())
     entries.push(entry)
+    cursor = cursor.moved_to(candidate.language, candidate.place())
   }
 
   QueuePage { entries, next: none }

@@ -3,6 +3,7 @@ import ./helpers {
   appoint_translator, counts_of, each_text, put_translation, read_and_vote, sign_up,
   state_languages, with_server, write_post, write_reply,
 }
+import ./state { Post }
 
 with scenarios
 
@@ -71,11 +72,23 @@ test "the queue comes in pages" {
     }
 
     first = tom.get("/translation-queue?limit=2")
-    expect each_text(first, "entries", "post.text") == ["c", "b"] and first.int_at("next") == 2
-    last = tom.get("/translation-queue?limit=1&from=2")
+    expect each_text(first, "entries", "post.text") == ["c", "b"]
+    last = tom.get("/translation-queue?limit=1&from={first.text_at("next")}")
     expect each_text(last, "entries", "post.text") == ["a"] and last.json_at("next") == "null"
-    expect tom.get("/translation-queue?from=4294967295").int_at("entries.size") == 0
-    expect tom.get("/translation-queue?from=-1").status() == 400
+  })
+}
+
+test "a bad cursor is refused, and a made-up one only chooses where the page starts" {
+  with_server(() => {
+    tom = appoint_translator("tom")
+    _ = write_post(tom, :cy, "Bore da")
+    for from in ["2", "-1", "__", "x_", "0.0_", "0.x.a_", "_0.{Int.max_value()}.a"] {
+      expect tom.get("/translation-queue?from={from}").status() == 400
+    }
+
+    for (from, size) in [("", 1), ("{Int.max_value()}.0.%00_", 1), ("{Int.min_value()}.0._", 0)] {
+      expect tom.get("/translation-queue?from={from}").int_at("entries.size") == size
+    }
   })
 }
 
@@ -93,4 +106,22 @@ test "a translator who translates each page before asking for the next misses no
     second = tom.get("/translation-queue?limit=2&from={first.text_at("next")}")
     expect each_text(second, "entries", "post.text") == ["c", "b"]
   })
+}
+
+test "posts from the same moment each come once, the one with the greater id first" {
+  var state = State {}
+  state.residents.insert("ann", Resident { name: "ann", reads: [:cy, :en] })
+  for (language, id) in [(Language.cy, "a"), (:cy, "b"), (:en, "c"), (:en, "d"), (:cy, "e")] {
+    state.posts.insert(id, Post { author: "ann", language, posted: Moment.epoch() })
+    state.originals.insert(id, "text")
+  }
+
+  var wanted = Wanted { limit: each(1, 2, 3, 5) }, ids = List<Text>()
+  while ids.size <= 5 {
+    page = queue_page(state, wanted)
+    ids.append(page.entries.map(it => copy it.post.id))
+    wanted.from = page.next else break
+  }
+
+  expect ids == ["e", "d", "c", "b", "a"]
 }

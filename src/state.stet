@@ -54,8 +54,8 @@ pub const front_page = ""
 
 pub data PostIndexes {
   author: store.Index<Text>,
-  rank: store.Index<(Text, Int, Text)>,            // by parent, sort key and id
-  untranslated: store.Index<(Text, Int, Moment)>,  // by language, approval and time of posting
+  rank: store.Index<(Text, Int, Text)>,                  // by parent, sort key and id
+  untranslated: store.Index<(Text, Int, Moment, Text)>,  // by language, approval, time and id
 }
 
 pub PostIndexes is store.Indexes<Text, Post> {
@@ -63,7 +63,7 @@ pub PostIndexes is store.Indexes<Text, Post> {
     @author.add(post.author)
     @rank.add((post.parent else front_page, ranking.sort_key(post.counts, post.posted), id))
     if not post.is_translated {
-      @untranslated.add((post.language.name, post.counts.approval(), post.posted))
+      @untranslated.add((post.language.name, post.counts.approval(), post.posted, id))
     }
   }
 }

@@ -67,8 +67,8 @@ fn readers_of(api: web.Client, id: Str) -> Int {
   call(api, "GET", "/posts/{id}/reception").at("reception").at("readers").int()
 }
 
-// Returns the first post's id.
-fn write_longest_thread(translator: web.Client) -> Text {
+// Returns the first post's id. `next_waiting` is the post that leads the queue beforehand.
+fn write_longest_thread(translator: web.Client, next_waiting: Str) -> Text {
   var ids = List<Text>()
   for _ in 0..=deepest_reply {
     path: Url = if ids.last() is some(parent) { "/posts/{parent}/replies" } else { "/posts" }
@@ -82,7 +82,11 @@ fn write_longest_thread(translator: web.Client) -> Text {
   // The last reply is the newest post that's waiting, and its context alone fills the queue's page.
   queue = call(translator, "GET", "/translation-queue?limit={largest_page}")
   check(queue.at("entries").items().count() == 1, "the page ends early")
-  check(queue.at("next").int() == 1, "the next page follows it")
+  following = call(translator, "GET", "/translation-queue?from={queue.at("next").text()}")
+  check(
+    following.at("entries").item(0).at("post").at("id").text() == next_waiting,
+    "the next page follows it",
+  )
   check(
     queue.at("entries").item(0).at("context").items().count() == deepest_reply,
     "it has its context",
@@ -109,16 +113,26 @@ fn read_everything(reader: web.Client) -> List<Text> {
   }
 }
 
+// Returns the ids on every page of the queue.
+fn read_queue(translator: web.Client) -> List<Text> {
+  var ids = List<Text>(), from = ""
+  loop {
+    page = call(translator, "GET", "/translation-queue?limit={largest_page}&from={from}")
+    for entry in page.at("entries").items() { ids.push(entry.at("post").at("id").text()) }
+    from = page.at("next").opt_text() else return ids
+  }
+}
+
 fn main() {
   var server = start()
   (ann, tom) = (join("ann"), join("tom"))
   _ = call(sign_in("/login", credentials("council").finish()), "PUT", "/translators/tom")
   write_most_posts(ann)
 
-  last_page =
-    call(tom, "GET", "/translation-queue?from={most_posts - largest_page}&limit={largest_page}")
-  check(last_page.at("entries").items().count() == largest_page, "the queue has every post")
-  thread = write_longest_thread(tom)
+  // Many of these were posted at the same moment, so only their ids tell them apart.
+  waiting = read_queue(tom)
+  check(waiting.size == most_posts and Set.of(waiting).size == most_posts, "each is queued once")
+  thread = write_longest_thread(tom, waiting[0])
 
   ids = read_everything(ann)
   check(ids.size == most_posts + 1 and Set.of(ids).size == ids.size, "each thread is shown once")
