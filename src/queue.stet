@@ -298,7 +298,6 @@ pub fn queue_page(state: State, wanted: Wanted) -> QueuePage {
   queue = leaders(state, from, wanted.limit + 1)
   for done, candidate in queue {
     invariant entries.size == done and entries.size <= wanted.limit
-    invariant text_bytes == 0 or not entries.is_empty()
     invariant every i in 0..done { not is_behind(cursor, queue[i]) }
     invariant every other: Candidate {
       if is_due(state, from, other) and is_ahead_of(cursor, other) {

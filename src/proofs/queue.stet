@@ -25,7 +25,7 @@ proof fn merging_misses_none(
       merged.size >= count and every i in 0..count { standing(merged[i]) >= standing(other) }
     }
   } by {
-    prove count_ahead(own, other) == count
+    prove count_ahead(own, other) == count  // The prover doesn't need this, but it's the reason.
     those_ahead_come_first(merged, other, count)
   }
 }
