@@ -135,6 +135,18 @@ fn show_at(
     }
   }
 
+  // As in `showing.show`, each is recorded, and one that the resident can't read changes no post.
+  claim if succeeds {
+    every it in result.posts { showing.is_recorded(state, resident_id, it) }
+  }
+
+  claim if succeeds {
+    every id: Text {
+      state.posts.row(id) == (old state).posts.row(id)
+        or result.posts.any(it => it.id == id and it.can_read)
+    }
+  }
+
   // The later pages of this visit leave out all of these.
   claim if succeeds {
     every it in result.posts { is_listed_at(state, resident_id, it.id, at.place) }
@@ -159,14 +171,25 @@ spec fn is_listed_at(state: State, resident_id: Str, id: Str, place: PageOfVisit
   }
 }
 
+// Whether the post is as it was, and so are the showings of it that the resident had.
+spec fn counts_the_same(before: State, after: State, resident_id: Str, id: Str) -> Bool {
+  after.posts.row(id) == before.posts.row(id)
+    and if before.views.row((resident_id, id)) is some(was) {
+      after.views.row((resident_id, id)) is some(view) and view.cy == was.cy and view.en == was.en
+    }
+}
+
 fn mark_listed(edit state: State, resident_id: Str, ids: [Text], place: PageOfVisit) {
   require place.visit > 0
   claim if succeeds {
     every id in ids { is_listed_at(state, resident_id, id, place) }
   }
 
+  claim every id: Text { counts_the_same(old state, state, resident_id, id) }
+
   for done, id in ids {
     invariant every i in 0..done { is_listed_at(state, resident_id, ids[i], place) }
+    invariant every other: Text { counts_the_same(old state, state, resident_id, other) }
 
     state.edit_view(resident_id, id, view => View { ..view, listings: view.listings.adding(place) })
   }

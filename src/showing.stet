@@ -109,7 +109,7 @@ pub fn as_shown(
   }
 }
 
-spec fn is_recorded(state: State, resident_id: Str, shown: ShownPost) -> Bool {
+pub spec fn is_recorded(state: State, resident_id: Str, shown: ShownPost) -> Bool {
   state.views.row((resident_id, shown.id)) is some(view)
     and view.showing(shown.language) is not :unseen
     and (view.showing(shown.language) is :readable or not shown.can_read)
