@@ -61,6 +61,10 @@ Lists take `?limit=` (1 to 100, or 20 if it's left out), and `?from=` with the l
 post may have 4,000 characters and a translation 8,000. Replies go 100 deep, and a resident may
 write 10,000 posts.
 
+Showing a page can lower its posts, so asking for it again may give others, and the later pages
+leave out both lots. A client that may retry should send an `idempotency-key` header, and repeat it.
+It then gets the first reply, or 409 if that ran to megabytes and was too large to keep.
+
 ## The ranking
 
 - `readers` are the residents who were shown either version in a language that they read, and
@@ -113,8 +117,8 @@ Proved of the translators' queue:
   wasn't sent, and is null only at the queue's end.
 - An entry's `context` runs from the start of its thread to its parent with none missing, and has
   each post's own words, its translation and whether it needs one.
-- Only tested: that no post comes twice, all of the above for posts that tie and were posted at the
-  same moment, that `next` is read back as it was sent, and that a translator's request isn't refused.
+- Only tested: the order and paging of posts that tie and were posted at the same moment, that no
+  post comes twice, that `next` is read back as it was sent, and that a translator isn't refused.
 
 Proved of privacy, as long as the totals stay the same:
 - Another resident's views, votes and languages make no difference to a post as it's shown to you,

@@ -67,6 +67,19 @@ test "paging shows each post once, though showing it lowers it, and a page can b
   })
 }
 
+test "a page that's asked for again under its idempotency key has the same posts, though they fell" {
+  with_server(() => {
+    (ann, bo) = (sign_up("ann", [:en]), sign_up("bo", [:en]))
+    for text in ["a", "b", "c"] { read_and_vote(ann, write_post(ann, :en, text)) }
+
+    from = bo.post("/show/front-page?limit=1", "").text_at("next")
+    for _ in 0..2 {
+      page = bo.with_header("idempotency-key", "k").post("/show/front-page?limit=1&from={from}", "")
+      expect each_text(page, "posts", "text") == ["b"]
+    }
+  })
+}
+
 test "paging repeats no post, however many other visits the resident makes in between" {
   // A post that four newer visits have shown is left out, whether or not this one has shown it.
   other_visits = each(1, 3, 4, 9)
