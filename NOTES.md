@@ -17,6 +17,21 @@ SPEC.md is a short brief. Each of these is a guess that the owner may want to ch
   it to them. An older visit leaves that post out, since it might otherwise repeat it.
 - **Can anything be taken down?** No. The brief has no moderation, editing or closing of accounts.
   A public forum would need them before it opened.
+- **Who corrects a post's language?** Nobody can. If a Welsh post is sent as `en`, each showing to
+  an English-only resident counts against it, and it can't be translated into English. Translators
+  could be allowed to relabel it.
+- **Should an author's own vote count?** It does, and one vote from one reader (20%) beats 60 from
+  400 (12%). On the front page other readers soon correct that, but a reply that nobody opens keeps
+  its place in the queue. Leaving authors out of the counts would stop it.
+- **Should a page that's asked for twice be the same?** Only if it's sent with an `idempotency-key`.
+  Otherwise a resident whose first reply was lost can miss its posts, and still count as their
+  reader. The server could keep each page instead, at a cost in memory.
+- **Should anyone be able to take back having read a post?** Dropping a language and adding it again
+  does that for all that they didn't vote for, which raises those posts. Nothing limits how often.
+- **How much may one account cost?** Its 10,000 posts can take 160 MB. Once memory or the disk is
+  full, nobody can open the front page, since a showing has to be saved. A resident who has paged
+  through a whole list can also send a cursor that holds up others' requests, for about 0.2 s each
+  time with 200,000 threads. Checking residents, or a lower quota, would limit both.
 
 ## Rules that must always hold
 1. Being shown a post in a language that I can't read never counts against it.
