@@ -1,53 +1,61 @@
 # Notes
 
 ## Open questions
-SPEC.md is a short brief. Each of these is a guess that the owner may want to change.
-- **Who is a resident?** Anyone who joins. Nothing checks an address, or that one person has one
-  account, so "counts once" means once for each account.
-- **Are there votes against?** No. A vote is an approval, and a reader who doesn't vote is the only
-  thing that lowers a post's estimate.
-- **What if a resident's languages change?** Adding a language doesn't make earlier showings count,
-  since they couldn't read them then. Dropping one is taken as a correction, so earlier showings in
-  it stop counting. Votes that they had cast stand.
-- **Who translates?** Residents whom the council's admin appoints. Votes are pooled, so a bad
-  translation could sink somebody else's post.
-- **Which earlier replies are needed to understand a post?** The chain that it answers, back to the
-  start of its thread, and not the other replies beside those.
-- **How many visits can one resident have going?** Each post remembers the four newest that showed
-  it to them. An older visit leaves that post out, since it might otherwise repeat it.
-- **Can anything be taken down?** No. The brief has no moderation, editing or closing of accounts.
-  A public forum would need them before it opened.
-- **Who corrects a post's language?** Nobody can. If a Welsh post is sent as `en`, each showing to
-  an English-only resident counts against it, and it can't be translated into English. Translators
-  could be allowed to relabel it.
-- **Should an author's own vote count?** It does, and one vote from one reader (20%) beats 60 from
-  400 (12%). On the front page other readers soon correct that, but a reply that nobody opens keeps
-  its place in the queue. Leaving authors out of the counts would stop it.
-- **Should a page that's asked for twice be the same?** Only if it's sent with an `idempotency-key`.
-  Otherwise a resident whose first reply was lost can miss its posts, and still count as their
-  reader. The server could keep each page instead, at a cost in memory.
-- **Should anyone be able to take back having read a post?** Dropping a language and adding it again
-  does that for all that they didn't vote for, which raises those posts. Nothing limits how often.
-- **How much may one account cost?** Its 10,000 posts can take 160 MB. Once memory or the disk is
-  full, nobody can open the front page, since a showing has to be saved. A resident who has paged
-  through a whole list can also send a cursor that holds up others' requests, for about 0.2 s each
-  time with 200,000 threads. Checking residents, or a lower quota, would limit both.
+- **Should anything stop a translator from correcting a post and then correcting it back?** Nothing
+  does, even on their own post, and nothing records who did it. It sheds the readers who read only
+  one language and didn't vote, which raises the post until they're shown it again.
 
 ## Rules that must always hold
-1. Being shown a post in a language that I can't read never counts against it.
+1. Being shown a post in a language that I can't read never counts against it. If its language is
+   corrected, that goes by what I read at the moment of the correction.
 2. I count at most once as a post's viewer and once as its voter, whichever versions I see, and
    however often.
 3. I can only vote for a post that I was shown in a language that I read, and nobody else can
-   change my languages, views or votes.
+   change my languages, views or votes, except that correcting a post's language moves my showing
+   of it to that language.
 4. Posts with the same counts and age score the same, in Welsh or in English.
 5. A post's estimate is cautious: it's never above the share of its readers who approve, and a vote
    never lowers it.
 6. Translating my post never changes my words, its age or its counts, and only a translator can do it.
 7. The translators' queue leaves out no untranslated post, leads with those that the most residents
    are likely to be glad of, and gives each with everything that it answers.
+8. A post's language only changes when a translator corrects it, before it has a translation. It
+   keeps its id, words, author, age and replies.
+9. Correcting a post's language never changes a vote or adds a reader, and leaves nobody counting
+   against the post who doesn't read its language.
+10. Nothing that I'm shown or vote for as a post's author changes its counts.
 
 ## Other rules
-- An author counts as a reader and a voter of their own post, like anyone else.
+The owner has decided these, which SPEC.md left open:
+- A resident is anyone who joins. Nothing checks an address, or that one person has one account, so
+  "counts once" means once for each account.
+- There are no votes against. A reader who doesn't vote is all that lowers a post's estimate.
+- Adding a language doesn't make earlier showings count. Dropping one stops earlier showings in it
+  from counting, and votes stand. So dropping a language and adding it again takes back having read
+  all that one didn't vote for, and nothing limits how often.
+- Translators are residents whom the council's admin appoints.
+- The earlier replies that are needed to understand a post are the chain that it answers, back to
+  the start of its thread, and not the other replies beside those.
+- Each post remembers the four newest of a resident's visits that showed it to them. An older visit
+  leaves that post out, since it might otherwise repeat it.
+- Nothing can be taken down. There's no moderation, editing or closing of accounts.
+- A page that's asked for twice is only the same if it's sent with an `idempotency-key`. Otherwise a
+  resident whose first reply was lost can miss its posts, and still count as their reader.
+- An account's only quota is its 10,000 posts, which can take 160 MB. Once memory or the disk is
+  full, nobody can open the front page, since a showing has to be saved. A resident who has paged
+  through a whole list can also send a cursor that holds up others' requests, for about 0.2 s each
+  time with 200,000 threads.
+- An author is never a reader or a voter of their own post, in either version, even in data that was
+  saved when they were. They're shown it like anyone else, and `you` records that. Their vote gets
+  409 `own_post`, and taking one back changes nothing. Its translator counts like any resident.
+- A correction is refused as a translation is. Giving the language that the post already has changes
+  nothing, and otherwise a translated post gets 409 `already_translated`. It may be corrected again.
+- A correction makes earlier showings into showings in the corrected language. One that counted goes
+  on counting only if its resident reads that language, and one that didn't still doesn't. A voter
+  remains a reader while their vote stands.
+
+These are the program's own choices:
+- A correction moves the author's own showing in `you` by the same rule, though it never counts.
 - A post's age runs from when its original was posted, in whole seconds of the server's clock.
 - Of two posts with the same score, the newer comes first.
 - A shown post's `reception` is as it stood just before that showing was counted.
@@ -57,7 +65,8 @@ SPEC.md is a short brief. Each of these is a guess that the owner may want to ch
   twice counts as shown both times.
 - Paging through the queue gives each waiting post once, whatever is translated meanwhile and
   whoever joins. Until they start again, a translator misses a post that's written or rises ahead of
-  their place, and may be sent one again if it has fallen.
+  their place, and may be sent one again if it has fallen. A post whose language is corrected takes
+  a new place, so it too may be missed or sent again.
 - Age doesn't lower a post's priority in the queue. Ties go to the post that more residents can't
   read, then to the higher approval, and then to the newer.
 - Reading the queue counts as no showing. Its page ends early after a megabyte of text, but an
