@@ -1,7 +1,9 @@
 // Dropping a language with a long history takes several changes. Here each holds only two views.
 import tasks
 import server/scenarios { Reply, TestClient, kill, set_disk_fault, start, wait }
-import ./helpers { counts_of, read_and_vote, sign_up, state_languages, vote_for, write_post }
+import ./helpers {
+  counts_of, read_and_vote, sign_up, sign_up_author, state_languages, vote_for, write_post,
+}
 import ./main as forum
 import ./reading
 
@@ -16,8 +18,9 @@ fn browse(resident: TestClient) -> Reply { resident.post("/show/front-page", "")
 
 fn history() -> History {
   (ann, bo) = (sign_up("ann", [:cy, :en]), sign_up("bo", [:cy, :en]))
-  welsh = List.filled_by(6, _ => write_post(ann, :cy, "Bore da"))
-  (liked, english) = (write_post(ann, :cy, "Nos da"), write_post(ann, :en, "Hello"))
+  sian = sign_up_author()
+  welsh = List.filled_by(6, _ => write_post(sian, :cy, "Bore da"))
+  (liked, english) = (write_post(sian, :cy, "Nos da"), write_post(sian, :en, "Hello"))
   for resident in [ann, bo] { _ = browse(resident) }
   read_and_vote(bo, liked)
   History { bo, welsh, liked, english }

@@ -21,6 +21,10 @@ pub fn sign_up(name: Str, reads: List<Language>) -> TestClient {
     .with_login(anonymous().post("/join", credentials(name).put("reads", reads).finish()))
 }
 
+// Siân writes the posts that others read and vote for. She reads both languages, so she's locked
+// out of none.
+pub fn sign_up_author() -> TestClient { sign_up("sian", [:cy, :en]) }
+
 pub fn sign_in(name: Str) -> TestClient {
   as_user(name).with_login(anonymous().post("/login", credentials(name).finish()))
 }

@@ -1,7 +1,8 @@
 import tasks
 import server/scenarios { TestClient, day, move_clock }
 import ./helpers {
-  counts_of, each_text, read_and_vote, sign_up, with_server, write_post, write_reply,
+  counts_of, each_text, read_and_vote, sign_up, sign_up_author, with_server, write_post,
+  write_reply,
 }
 
 with scenarios
@@ -14,8 +15,9 @@ test "a Welsh post that its few readers like leads an English one with more vote
   with_server(() => {
     welsh_readers = List.filled_by(3, i => sign_up("welsh{i}", [:cy]))
     english_readers = List.filled_by(12, i => sign_up("english{i}", [:en]))
-    welsh = write_post(welsh_readers[0], :cy, "Bore da")
-    english = write_post(english_readers[0], :en, "Good morning")
+    sian = sign_up_author()
+    welsh = write_post(sian, :cy, "Bore da")
+    english = write_post(sian, :en, "Good morning")
     for resident in welsh_readers + english_readers { _ = front_page_of(resident) }
     for resident in welsh_readers { read_and_vote(resident, welsh) }
     for resident in english_readers[..5] { read_and_vote(resident, english) }
@@ -31,7 +33,7 @@ test "a Welsh post that its few readers like leads an English one with more vote
 test "a new post starts below a well-liked recent one, and above an old one" {
   with_server(() => {
     ann = sign_up("ann", [:en])
-    read_and_vote(ann, write_post(ann, :en, "liked"))
+    read_and_vote(ann, write_post(sign_up_author(), :en, "liked"))
     move_clock(day * 2)
     _ = write_post(ann, :en, "two days on")
     move_clock(day)
@@ -42,17 +44,22 @@ test "a new post starts below a well-liked recent one, and above an old one" {
 
 test "only the posts on the page count as shown" {
   with_server(() => {
-    ann = sign_up("ann", [:en])
-    (older, newer) = (write_post(ann, :en, "older"), write_post(ann, :en, "newer"))
+    (ann, sian) = (sign_up("ann", [:en]), sign_up_author())
+    (older, newer) = (write_post(sian, :en, "older"), write_post(sian, :en, "newer"))
     expect each_text(ann.post("/show/front-page?limit=1", ""), "posts", "id") == [newer]
     expect counts_of(ann, newer) == (1, 0) and counts_of(ann, older) == (0, 0)
   })
 }
 
+fn post_three_liked_by(voter: TestClient) {
+  sian = sign_up_author()
+  for text in ["a", "b", "c"] { read_and_vote(voter, write_post(sian, :en, text)) }
+}
+
 test "paging shows each post once, though showing it lowers it, and a page can be asked for again" {
   with_server(() => {
     (ann, bo) = (sign_up("ann", [:en]), sign_up("bo", [:en]))
-    for text in ["a", "b", "c"] { read_and_vote(ann, write_post(ann, :en, text)) }
+    post_three_liked_by(ann)
 
     first = bo.post("/show/front-page?limit=1", "")
     expect each_text(first, "posts", "text") == ["c"]
@@ -70,7 +77,7 @@ test "paging shows each post once, though showing it lowers it, and a page can b
 test "a page that's asked for again under its idempotency key has the same posts, though they fell" {
   with_server(() => {
     (ann, bo) = (sign_up("ann", [:en]), sign_up("bo", [:en]))
-    for text in ["a", "b", "c"] { read_and_vote(ann, write_post(ann, :en, text)) }
+    post_three_liked_by(ann)
 
     from = bo.post("/show/front-page?limit=1", "").text_at("next")
     for _ in 0..2 {
@@ -86,7 +93,7 @@ test "paging repeats no post, however many other visits the resident makes in be
   left: List<Text> = if other_visits < 4 { ["b", "a"] } else { [] }
   with_server(() => {
     (ann, bo) = (sign_up("ann", [:en]), sign_up("bo", [:en]))
-    for text in ["a", "b", "c"] { read_and_vote(ann, write_post(ann, :en, text)) }
+    post_three_liked_by(ann)
 
     first = bo.post("/show/front-page?limit=1", "")
     for _ in 0..other_visits { expect front_page_of(bo).size == 3 }
@@ -99,7 +106,7 @@ test "paging repeats no post, however many other visits the resident makes in be
 test "visits that run at the same time each show every post once" {
   with_server(() => {
     (ann, bo, cai) = (sign_up("ann", [:en]), sign_up("bo", [:en]), sign_up("cai", [:en]))
-    for text in ["a", "b", "c"] { read_and_vote(ann, write_post(ann, :en, text)) }
+    post_three_liked_by(ann)
     visits = simulate(only: [], () => tasks.map([bo, bo, cai], resident => {
       var seen = List<Text>(), from = ""
       loop {
@@ -145,7 +152,7 @@ test "replies are ranked under the post that they answer, and not on the front p
   with_server(() => {
     (ann, bo) = (sign_up("ann", [:cy, :en]), sign_up("bo", [:en]))
     thread = write_post(ann, :en, "thread")
-    liked = write_reply(ann, thread, :cy, "cytuno")
+    liked = write_reply(sign_up_author(), thread, :cy, "cytuno")
     _ = write_reply(bo, thread, :en, "newer")
     _ = write_reply(ann, liked, :cy, "diolch")
     read_and_vote(ann, liked)

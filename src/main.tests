@@ -9,9 +9,10 @@ with scenarios
 fn set_up_resident(name: Str) -> Customer {
   (resident, spare) = (sign_up(name, [:cy, :en]), helpers.sign_in(name))
   id = write_post(resident, :cy, "Bore da gan {name}")
-  _ = open_post(resident, id)
-  _ = vote_for(resident, id)
   translator = helpers.appoint_translator("{name}_translator")
+  liked = write_post(translator, :cy, "Nos da gan {name}")
+  for shown in [id, liked] { _ = open_post(resident, shown) }
+  _ = vote_for(resident, liked)
   _ = helpers.put_translation(translator, id, :en, "Good morning from {name}")
   _ = helpers.write_reply(resident, id, :en, "Hello from {name}")
   _ = translator.get("/translation-queue?from=_")

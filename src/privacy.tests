@@ -9,13 +9,14 @@ import ./helpers {
 
 with scenarios
 
-// Bo and Cai have the secrets. They wrote the reply and the thread, so that their names are sent.
+// Bo and Cai have the secrets. They each wrote a reply, so that their names are sent.
 data Forum { bo: TestClient, cai: TestClient, outsiders: List<TestClient>, thread: Text }
 
 fn forum() -> Forum {
   (ann, bo, cai) = (sign_up("ann", [:cy]), sign_up("bo", [:cy, :en]), sign_up("cai", [:cy, :en]))
   tom = appoint_translator("tom")
-  thread = write_post(cai, :cy, "Bore da")
+  thread = write_post(tom, :cy, "Bore da")
+  _ = write_reply(cai, thread, :cy, "Shwmae")
   _ = write_reply(bo, thread, :en, "Hello")
   read_and_vote(ann, thread)
   Forum { bo, cai, outsiders: [ann, tom, sign_in("council"), anonymous()], thread }
@@ -24,7 +25,7 @@ fn forum() -> Forum {
 test "a showing that can't be read makes no difference that anyone else can see" {
   two_worlds.run(with_server, worlds => {
     (ann, bo, tom) = (sign_up("ann", [:cy]), sign_up("bo", [:en]), appoint_translator("tom"))
-    id = write_post(ann, :cy, "Bore da")
+    id = write_post(tom, :cy, "Bore da")
     read_and_vote(ann, id)
     _ = worlds.secretly(owner: bo, outsiders: [ann, tom], () => open_post(bo, id))
   })

@@ -1,6 +1,6 @@
 import server/scenarios { TestClient }
 import ./helpers {
-  appoint_translator, counts_of, each_text, put_translation, read_and_vote, sign_up,
+  appoint_translator, counts_of, each_text, put_translation, read_and_vote, sign_up, sign_up_author,
   state_languages, with_server, write_post, write_reply,
 }
 import ./state { Post }
@@ -15,7 +15,7 @@ test "the queue is led by promising posts that many residents can't read" {
   with_server(() => {
     (ann, tom) = (sign_up("ann", [:cy]), appoint_translator("tom"))
     english_readers = List.filled_by(3, i => sign_up("english{i}", [:en]))
-    welsh = write_post(ann, :cy, "poblogaidd")
+    welsh = write_post(tom, :cy, "poblogaidd")
     english = write_post(tom, :en, "popular")
     _ = write_post(ann, :cy, "newydd")
     read_and_vote(ann, welsh)
@@ -42,7 +42,7 @@ test "a reply comes with all that it answers, marked where that needs translatin
     question = write_reply(bo, thread, :en, "question")
     _ = write_reply(bo, question, :en, "aside")
     answer = write_reply(tom, question, :cy, "ateb")
-    read_and_vote(tom, write_reply(tom, answer, :cy, "ac eto"))
+    read_and_vote(tom, write_reply(sign_up_author(), answer, :cy, "ac eto"))
     _ = put_translation(tom, thread, :en, "topic")
 
     queue = tom.get("/translation-queue")

@@ -1,7 +1,8 @@
 import tasks
 import server/scenarios
 import ./helpers {
-  counts_of, open_post, read_and_vote, sign_up, state_languages, vote_for, with_server, write_post,
+  counts_of, open_post, read_and_vote, sign_up, sign_up_author, state_languages, vote_for,
+  with_server, write_post,
 }
 
 with scenarios
@@ -23,8 +24,9 @@ test "learning a language doesn't make earlier showings count" {
 test "dropping a language stops its showings counting, but votes stand" {
   with_server(() => {
     (ann, bo) = (sign_up("ann", [:cy]), sign_up("bo", [:cy, :en]))
-    (passed_over, liked) = (write_post(ann, :cy, "Bore da"), write_post(ann, :cy, "Nos da"))
-    english = write_post(bo, :en, "Hello")
+    sian = sign_up_author()
+    (passed_over, liked) = (write_post(sian, :cy, "Bore da"), write_post(sian, :cy, "Nos da"))
+    english = write_post(sian, :en, "Hello")
     for resident in [ann, bo] { _ = resident.post("/show/front-page", "") }
     read_and_vote(bo, liked)
 
@@ -40,7 +42,7 @@ test "dropping a language stops its showings counting, but votes stand" {
 test "a showing that races with dropping its language doesn't count" {
   with_server(() => {
     bo = sign_up("bo", [:cy, :en])
-    id = write_post(bo, :cy, "Bore da")
+    id = write_post(sign_up_author(), :cy, "Bore da")
     _ = simulate(
       only: [],
       () => tasks.all(() => open_post(bo, id), () => state_languages(bo, [:en])),

@@ -3,13 +3,14 @@
 
 fn post_by(author: Str) -> Post { Post { author, language: :cy, posted: Moment.epoch() } }
 
-// Ann reads only Welsh, and Bo only English. Ann has written the post "p", in Welsh, and
-// has made two visits.
+// Ann reads only Welsh, and Bo only English. Ann has made two visits. Cai has written the post "p",
+// in Welsh.
 fn forum() -> State {
   var state = State {}
   state.residents.put("ann", Resident { name: "ann", reads: [:cy] })
   state.residents.put("bo", Resident { name: "bo", reads: [:en] })
-  state.posts.put("p", post_by("ann"))
+  state.residents.put("cai", Resident { name: "cai", reads: [:cy] })
+  state.posts.put("p", post_by("cai"))
   state.originals.put("p", "Bore da")
   state.last_visits.put("ann", 2)
   state
@@ -34,18 +35,18 @@ test "only a resident can state their own languages" {
 
 test "a post keeps its true author, language and age" {
   rule = "a post keeps its true author, language and age"
-  later = Post { ..post_by("ann"), posted: Moment.epoch() + 1h }
-  in_english = Post { ..post_by("ann"), language: :en }
+  later = Post { ..post_by("cai"), posted: Moment.epoch() + 1h }
+  in_english = Post { ..post_by("cai"), language: :en }
   expect broken_rule("ann", state => state.posts.put("q", post_by("ann"))) is none
   expect broken_rule("bo", state => state.posts.put("q", post_by("ann"))) == rule
-  expect broken_rule("ann", state => state.posts.put("q", later)) == rule
-  expect broken_rule("ann", state => state.posts.put("p", later)) == rule
-  expect broken_rule("ann", state => state.posts.put("p", in_english)) == rule
-  expect broken_rule("ann", state => state.posts.remove("p")) == rule
+  expect broken_rule("cai", state => state.posts.put("q", later)) == rule
+  expect broken_rule("cai", state => state.posts.put("p", later)) == rule
+  expect broken_rule("cai", state => state.posts.put("p", in_english)) == rule
+  expect broken_rule("cai", state => state.posts.remove("p")) == rule
 }
 
 test "an author's words never change" {
-  expect broken_rule("ann", state => state.originals.put("p", "Nos da"))
+  expect broken_rule("cai", state => state.originals.put("p", "Nos da"))
     == "an author's words never change"
 }
 
@@ -58,7 +59,7 @@ test "a resident has at most 10,000 posts" {
 
 fn put_view(edit state: State, resident_id: Str, view: View, counts: Counts) {
   state.views.put((resident_id, "p"), view)
-  state.posts.put("p", Post { ..post_by("ann"), counts })
+  state.posts.put("p", Post { ..post_by("cai"), counts })
 }
 
 test "a resident has one view of a post, and only they can change it" {
@@ -124,7 +125,7 @@ fn put_translation(edit state: State, translator: Str) {
 }
 
 fn mark_translated(edit state: State) {
-  state.posts.put("p", Post { ..post_by("ann"), is_translated: true })
+  state.posts.put("p", Post { ..post_by("cai"), is_translated: true })
 }
 
 fn translate(edit state: State, translator: Str) {

@@ -1,7 +1,7 @@
 import server/scenarios
 import ./helpers {
   appoint_translator, counts_of, open_post, put_translation, read_and_vote, sign_in, sign_up,
-  state_languages, vote_for, with_server, write_post,
+  sign_up_author, state_languages, vote_for, with_server, write_post,
 }
 
 with scenarios
@@ -9,7 +9,7 @@ with scenarios
 test "each resident gets a version that they read, and votes are pooled" {
   with_server(() => {
     (ann, bo, tom) = (sign_up("ann", [:cy]), sign_up("bo", [:en]), appoint_translator("tom"))
-    id = write_post(ann, :cy, "Bore da")
+    id = write_post(sign_up_author(), :cy, "Bore da")
     read_and_vote(ann, id)
     _ = open_post(bo, id)
     expect put_translation(tom, id, :en, "Good morning").status() == 204
@@ -34,7 +34,7 @@ test "each resident gets a version that they read, and votes are pooled" {
 test "a resident who reads and votes for both versions counts once" {
   with_server(() => {
     tom = appoint_translator("tom")
-    id = write_post(tom, :en, "Good morning")
+    id = write_post(sign_up_author(), :en, "Good morning")
     expect tom.post("/show/posts/{id}?language=cy", "").text_at("language") == "en"
     _ = put_translation(tom, id, :cy, "Bore da")
     for language in ["cy", "en"] {

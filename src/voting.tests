@@ -1,13 +1,15 @@
 import tasks
 import server/scenarios
-import ./helpers { counts_of, open_post, sign_up, vote_for, with_server, write_post }
+import ./helpers {
+  counts_of, open_post, sign_up, sign_up_author, vote_for, with_server, write_post,
+}
 
 with scenarios
 
 test "a vote counts once, and can be withdrawn" {
   with_server(() => {
     ann = sign_up("ann", [:cy])
-    id = write_post(ann, :cy, "Bore da")
+    id = write_post(sign_up_author(), :cy, "Bore da")
     _ = open_post(ann, id)
     for _ in 0..2 { expect vote_for(ann, id).status() == 204 }
     _ = open_post(ann, id)
@@ -22,7 +24,7 @@ test "a vote counts once, and can be withdrawn" {
 test "nobody votes for a post that they haven't been able to read" {
   with_server(() => {
     (ann, bo) = (sign_up("ann", [:cy]), sign_up("bo", [:en]))
-    id = write_post(ann, :cy, "Bore da")
+    id = write_post(sign_up_author(), :cy, "Bore da")
     _ = open_post(bo, id)
     for resident in [ann, bo] {
       refused = vote_for(resident, id)
@@ -38,7 +40,7 @@ test "nobody votes for a post that they haven't been able to read" {
 test "residents who read and vote at the same time each count once" {
   with_server(() => {
     residents = [sign_up("ann", [:cy]), sign_up("cai", [:cy, :en])]
-    id = write_post(residents[0], :cy, "Bore da")
+    id = write_post(sign_up_author(), :cy, "Bore da")
     statuses = simulate(only: [], () => tasks.map_index(4, i => {
       _ = open_post(residents[i % 2], id)
       vote_for(residents[i % 2], id).status()
@@ -52,7 +54,7 @@ test "residents who read and vote at the same time each count once" {
 test "whatever fails, an acknowledged vote is kept and a retry doesn't count twice" {
   with_server(() => {
     ann = sign_up("ann", [:cy])
-    id = write_post(ann, :cy, "Bore da")
+    id = write_post(sign_up_author(), :cy, "Bore da")
     reply = simulate(() => {
       _ = open_post(ann, id)
       vote_for(ann, id)

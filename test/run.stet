@@ -68,11 +68,11 @@ fn readers_of(api: web.Client, id: Str) -> Int {
 }
 
 // Returns the first post's id. `next_waiting` is the post that leads the queue beforehand.
-fn write_longest_thread(translator: web.Client, next_waiting: Str) -> Text {
+fn write_longest_thread(author: web.Client, translator: web.Client, next_waiting: Str) -> Text {
   var ids = List<Text>()
   for _ in 0..=deepest_reply {
     path: Url = if ids.last() is some(parent) { "/posts/{parent}/replies" } else { "/posts" }
-    ids.push(call(translator, "POST", path, longest_body("cy", 4_000)).at("id").text())
+    ids.push(call(author, "POST", path, longest_body("cy", 4_000)).at("id").text())
   }
 
   for id in ids[..deepest_reply] {
@@ -125,14 +125,14 @@ fn read_queue(translator: web.Client) -> List<Text> {
 
 fn main() {
   var server = start()
-  (ann, tom) = (join("ann"), join("tom"))
+  (ann, tom, sian) = (join("ann"), join("tom"), join("sian"))
   _ = call(sign_in("/login", credentials("council").finish()), "PUT", "/translators/tom")
-  write_most_posts(ann)
+  write_most_posts(sian)
 
   // Many of these were posted at the same moment, so only their ids tell them apart.
   waiting = read_queue(tom)
   check(waiting.size == most_posts and Set.of(waiting).size == most_posts, "each is queued once")
-  thread = write_longest_thread(tom, waiting[0])
+  thread = write_longest_thread(join("cai"), tom, waiting[0])
 
   ids = read_everything(ann)
   check(ids.size == most_posts + 1 and Set.of(ids).size == ids.size, "each thread is shown once")
