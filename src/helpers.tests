@@ -52,6 +52,15 @@ pub fn counts_of(resident: TestClient, id: Str) -> (Int, Int) {
   (reply.int_at("reception.readers"), reply.int_at("reception.votes"))
 }
 
+// Returns what's recorded of the resident's own showings and vote, as JSON.
+pub fn own_view(resident: TestClient, id: Str) -> Text {
+  resident.get("/posts/{id}/reception").json_at("you")
+}
+
+pub fn is_refused(reply: Reply, status: Int, code: Str) -> Bool {
+  reply.status() == status and reply.body.contains("\"{code}\"")
+}
+
 pub fn vote_for(resident: TestClient, id: Str) -> Reply { resident.put("/posts/{id}/vote", "") }
 
 pub fn read_and_vote(resident: TestClient, id: Str) {

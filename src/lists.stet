@@ -147,6 +147,11 @@ fn show_at(
     }
   }
 
+  // Nor does one that the resident wrote.
+  claim every id: Text {
+    showing.is_unchanged_if_own(old state, state, resident_id, id)
+  }
+
   // The later pages of this visit leave out all of these.
   claim if succeeds {
     every it in result.posts { is_listed_at(state, resident_id, it.id, at.place) }

@@ -2,8 +2,8 @@
 // and counts afresh each time. The model calls none of the server's code.
 import server/scenarios { Reply, TestClient, kill, move_clock, start }
 import ./helpers {
-  appoint_translator, counts_of, each_text, put_translation, sign_up, state_languages, vote_for,
-  with_server, write_post, write_reply,
+  appoint_translator, counts_of, each_text, is_refused, put_translation, sign_up, state_languages,
+  vote_for, with_server, write_post, write_reply,
 }
 import ./languages { Language }
 
@@ -15,8 +15,8 @@ type Limit = Int where 1 <= it <= 3
 type Reads = welsh | english | both
 
 type Action =
-  | write(Language)
-  | reply(Which, Language)
+  | write(Language, by: Who?)  // by the translator, unless it says who
+  | reply(Which, Language, by: Who?)
   | open(Who, Which, Language?)
   | browse(Who, Which?, Limit)  // the front page, or a post's replies
   | turn_page(Which, Limit)     // from any `next` that has been sent, counted back from the latest
@@ -31,7 +31,15 @@ type Action =
 
 type Actions = List<Action> where it.size <= 24
 
-data ModelPost { id: Text, language: Language, parent: Int?, day: Int, is_translated: Bool = false }
+data ModelPost {
+  id: Text,
+  author: Who?,
+  language: Language,
+  parent: Int?,
+  day: Int,
+  is_translated: Bool = false,
+}
+
 data ModelShowing { who: Who, post: Int, language: Language }
 
 // A place in a visit to a list. `after` is the rank that the previous page's last post had.
@@ -67,6 +75,7 @@ fn opposite(language: Language) -> Language {
 }
 
 fn Model.is_reader(self, who: Int, post: Int) -> Bool {
+  if @posts[post].author == who { return false }
   @understood.any(it => it.who == who and it.post == post)
     or @votes.any(it => it.0 == who and it.1 == post)
 }
@@ -174,9 +183,19 @@ fn Model.browse(edit self, who: Who, parent: Int?, limit: Int) {
 }
 
 fn Model.vote(edit self, who: Who, post: Int) {
-  may_vote = @is_reader(who, post)
-  expect vote_for(@clients[who], @posts[post].id).status() == if may_vote { 204 } else { 409 }
-  if may_vote { @votes.push_unique((who, post)) }
+  reply = vote_for(@clients[who], @posts[post].id)
+  if @posts[post].author == who {
+    expect is_refused(reply, 409, "own_post")
+  } else if not @is_reader(who, post) {
+    expect is_refused(reply, 409, "unread")
+  } else {
+    expect reply.status() == 204
+    @votes.push_unique((who, post))
+  }
+}
+
+fn Model.writer(self, author: Who?) -> TestClient {
+  if author is some(who) { @clients[who] } else { @translator }
 }
 
 fn Model.translate(edit self, post: Int) {
@@ -230,13 +249,13 @@ fn Model.forget_moved_posts(edit self) {
 fn Model.act(edit self, action: Action) {
   count = @posts.size
   match action {
-    :write(language) => {
-      id = write_post(@translator, language, "post {count}")
-      @posts.push(ModelPost { id, language, parent: none, day: @day })
+    :write(language, author) => {
+      id = write_post(@writer(author), language, "post {count}")
+      @posts.push(ModelPost { id, author, language, parent: none, day: @day })
     }
-    :reply(which, language) => {
-      id = write_reply(@translator, @posts[which % count].id, language, "post {count}")
-      @posts.push(ModelPost { id, language, parent: which % count, day: @day })
+    :reply(which, language, author) => {
+      id = write_reply(@writer(author), @posts[which % count].id, language, "post {count}")
+      @posts.push(ModelPost { id, author, language, parent: which % count, day: @day })
     }
     :open(who, which, asked) => @open(who, which % count, asked)
     :browse(who, under, limit) => @browse(who, under.map(which => which % count), limit)
@@ -341,7 +360,7 @@ fn check_against_model(opening: List<Action>, actions: Actions) {
 
 test "the server agrees with a plain model" (actions: Actions) {
   set_time_limit(120s)
-  check_against_model([:write(:cy), :write(:en)], actions)
+  check_against_model([:write(:cy, none), :write(:en, 2)], actions)
 }
 
 // Only a post that has votes can fall, and generated actions seldom vote for many.
@@ -350,12 +369,12 @@ test "the server agrees with the model where posts have votes, and visits are un
 ) {
   set_time_limit(120s)
   var opening: List<Action> = [
-    :write(:cy),
-    :write(:en),
-    :write(:cy),
-    :reply(0, :en),
-    :reply(0, :cy),
-    :reply(0, :cy),
+    :write(:cy, none),
+    :write(:en, none),
+    :write(:cy, 0),
+    :reply(0, :en, 1),
+    :reply(0, :cy, none),
+    :reply(0, :cy, none),
   ]
 
   for post in 0..6 { opening.push(:read_and_vote(2, post)) }

@@ -115,6 +115,12 @@ pub spec fn is_recorded(state: State, resident_id: Str, shown: ShownPost) -> Boo
     and (view.showing(shown.language) is :readable or not shown.can_read)
 }
 
+pub spec fn is_unchanged_if_own(before: State, after: State, resident_id: Str, id: Str) -> Bool {
+  if before.posts.row(id) is some(post) and post.author == resident_id {
+    after.posts.row(id) == post
+  }
+}
+
 // Returns posts as a resident is to see them, and records that they have. It's the only way that a
 // post's text reaches a reader.
 pub fn show(
@@ -146,6 +152,9 @@ pub fn show(
     }
   }
 
+  // Nor does a showing to the post's author.
+  claim every id: Text { is_unchanged_if_own(old state, state, resident_id, id) }
+
   reads = state.resident(resident_id).reads
   shown = ids.map(id => as_shown(state, resident_id, id, asked, now))
   for done, post in shown {
@@ -154,6 +163,8 @@ pub fn show(
       state.posts.row(id) == (old state).posts.row(id)
         or shown.any(it => it.id == id and it.can_read)
     }
+
+    invariant every id: Text { is_unchanged_if_own(old state, state, resident_id, id) }
 
     state.edit_view(resident_id, post.id, view => view.after_showing(post.language, reads))
   }

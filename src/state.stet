@@ -184,6 +184,16 @@ pub State is saved_state.Stored {
     kept_votes_add_up = tx.keeps_rule("a post's votes are counted from its views", votes_add_up)
     proved require kept_votes_add_up
 
+    authors_are_marked = views.all_changes(before.views, ((resident_id, post_id), _, next) => {
+      next?.is_own == after.is_author(resident_id, post_id)
+    })
+
+    kept_authors_are_marked = tx.keeps_rule(
+      "a view is left out of the counts just when it's the author's",
+      authors_are_marked,
+    )
+    proved require kept_authors_are_marked
+
     only_readers_vote = views.all_changes(before.views, (_, was, next) => {
       next?.has_voted != true or (was is some(earlier) and earlier.is_reader())
     })
@@ -246,6 +256,12 @@ pub fn State.name_of(self, writer_id: Str) -> Text {
 
 pub fn State.post(self, id: Str) -> Post { error.found(@posts.get(id)) }
 
+pub fn State.is_author(self, resident_id: Str, post_id: Str) -> Bool {
+  claim result == (@posts.row(post_id) is some(stored) and stored.author == resident_id)
+
+  @posts.get(post_id) is some(post) and post.author == resident_id
+}
+
 // `translator` is a name, and is none for an original.
 pub data Version { text: Text, translator: Text? }
 
@@ -260,8 +276,10 @@ pub fn State.version(self, post_id: Str, language: Language) -> Version {
 }
 
 pub fn State.view(self, resident_id: Str, post_id: Str) -> View {
-  view = @views.get((resident_id, post_id)) else View { post: post_id }
+  is_own = @is_author(resident_id, post_id)
+  view = @views.get((resident_id, post_id)) else View { post: post_id, is_own }
   if view.post != post_id { panic("a view is kept under its own post") }
+  if view.is_own != is_own { panic("only an author's view is marked as their own") }
   view
 }
 

@@ -91,6 +91,16 @@ test "a post's votes are counted from its views" {
     == "a post's votes are counted from its views"
 }
 
+test "a view is left out of the counts just when it's the author's" {
+  rule = "a view is left out of the counts just when it's the author's"
+  counted = View { post: "p", cy: :readable }
+  own = View { ..counted, is_own: true }
+  expect broken_rule("cai", state => put_view(edit state, "cai", own, Counts {})) is none
+  expect broken_rule("cai", state => put_view(edit state, "cai", counted, Counts { readers: 1 }))
+    == rule
+  expect broken_rule("ann", state => put_view(edit state, "ann", own, Counts {})) == rule
+}
+
 test "only a post's reader can vote for it" {
   view = View { post: "p", cy: :unreadable, has_voted: true }
   counts = Counts { readers: 1, votes: 1 }

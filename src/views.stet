@@ -15,7 +15,8 @@ pub data View {
   en: Showing = :unseen,
   has_voted: Bool = false,
   listings: Listings = Listings {},
-}
+  is_own: Bool = false,  // whether the resident wrote the post, which those rules can't see either
+} where not (is_own and has_voted)
 
 pub View is store.Row { removed = ["last_listed"] }
 
@@ -34,20 +35,24 @@ pub fn View.with_showing(self, language: Language, showing: Showing) -> View {
 }
 
 pub fn View.after_showing(self, language: Language, reads: Languages) -> View {
-  claim result.readers() == if reads.has(language) { 1 } else { @readers() }
+  claim result.readers() == if reads.has(language) and not @is_own { 1 } else { @readers() }
   claim result.votes() == @votes() and result.showing(language) is not :unseen
 
   if reads.has(language) { return @with_showing(language, :readable) }
   if @showing(language) is :unseen { @with_showing(language, :unreadable) } else { self }
 }
 
-// A vote stands even if its voter later drops the language that they read the post in.
-pub fn View.is_reader(self) -> Bool { @cy is :readable or @en is :readable or @has_voted }
+// A vote stands even if its voter later drops the language that they read the post in. An author's
+// showings are recorded, but never make them a reader.
+pub fn View.is_reader(self) -> Bool {
+  not @is_own and (@cy is :readable or @en is :readable or @has_voted)
+}
 
 // What this view adds to its post's counts.
 pub fn View.readers(self) -> Int {
   claim 0 <= @votes() <= result <= 1
   claim if @cy is not :readable and @en is not :readable and not @has_voted { result == 0 }
+  claim if @is_own { result == 0 }
 
   if @is_reader() { 1 } else { 0 }
 }

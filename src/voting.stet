@@ -17,13 +17,18 @@ spec fn has_voted(state: State, resident_id: Str, post_id: Str) -> Bool {
 pub fn add_vote(edit state: State, resident_id: Str, post_id: Str) {
   // The rules on stored data would hold if every vote were refused, or ignored.
   claim succeeds
-    == ((old state).posts.row(post_id) is not none
+    == ((old state).posts.row(post_id) is some(post)
+      and post.author != resident_id
       and (old state).views.row((resident_id, post_id)) is some(view)
       and (view.cy is :readable or view.en is :readable or view.has_voted))
   claim if succeeds { has_voted(state, resident_id, post_id) }
   claim state.posts.row(post_id)?.counts.readers == (old state).posts.row(post_id)?.counts.readers
+  claim if (old state).is_author(resident_id, post_id) { identical(state, old state) }
 
-  _ = state.post(post_id)
+  if state.post(post_id).author == resident_id {
+    fail error.conflict("You can't vote for your own post.", code: "own_post")
+  }
+
   if not state.view(resident_id, post_id).is_reader() {
     fail error.conflict("You haven't been shown this in a language that you read.", code: "unread")
   }
@@ -34,6 +39,7 @@ pub fn add_vote(edit state: State, resident_id: Str, post_id: Str) {
 pub fn remove_vote(edit state: State, resident_id: Str, post_id: Str) {
   claim succeeds == ((old state).posts.row(post_id) is not none)
   claim if succeeds { not has_voted(state, resident_id, post_id) }
+  claim if (old state).is_author(resident_id, post_id) { identical(state, old state) }
 
   state.edit_view(resident_id, post_id, view => View { ..view, has_voted: false })
 }

@@ -1,7 +1,8 @@
 import tasks
-import server/scenarios
+import server/scenarios { stored_rows }
 import ./helpers {
-  counts_of, open_post, sign_up, sign_up_author, vote_for, with_server, write_post,
+  appoint_translator, counts_of, each_text, is_refused, open_post, own_view, put_translation,
+  read_and_vote, sign_up, sign_up_author, vote_for, with_server, write_post,
 }
 
 with scenarios
@@ -34,6 +35,42 @@ test "nobody votes for a post that they haven't been able to read" {
     expect counts_of(ann, id) == (0, 0)
     expect vote_for(ann, "missing").status() == 404
     expect ann.delete("/posts/missing/vote").status() == 404
+  })
+}
+
+test "an author is shown their post, but is never its reader or voter, though its translator is" {
+  with_server(() => {
+    (sian, tom) = (sign_up_author(), appoint_translator("tom"))
+    id = write_post(sian, :cy, "Mae angen bws hwyr")
+    expect is_refused(vote_for(sian, id), 409, "own_post")
+
+    expect each_text(sian.post("/show/front-page", ""), "posts", "id") == [id]
+    expect counts_of(sian, id) == (0, 0)
+    expect own_view(sian, id) == `{"cy":"readable","en":"unseen","voted":false}`
+    expect is_refused(vote_for(sian, id), 409, "own_post")
+
+    expect put_translation(tom, id, :en, "We need a late bus").status() == 204
+    expect sian.post("/show/posts/{id}?language=en", "").text_at("language") == "en"
+    expect counts_of(sian, id) == (0, 0)
+    expect own_view(sian, id) == `{"cy":"readable","en":"readable","voted":false}`
+
+    read_and_vote(tom, id)
+    expect counts_of(tom, id) == (1, 1)
+    expect tom.get("/posts/{id}/reception").int_at("reception.approval") == 200_000
+  })
+}
+
+test "an author's taking a vote back changes nothing, whether or not they've been shown the post" {
+  is_shown = each(false, true)
+  with_server(() => {
+    sian = sign_up_author()
+    id = write_post(sian, :cy, "Bore da")
+    read_and_vote(sign_up("ann", [:cy]), id)
+    if is_shown { _ = open_post(sian, id) }
+
+    before = stored_rows("posts") + stored_rows("views")
+    expect sian.delete("/posts/{id}/vote").status() == 204
+    expect stored_rows("posts") + stored_rows("views") == before
   })
 }
 
