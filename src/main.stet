@@ -21,6 +21,7 @@ import ./roles
 import ./queue
 import ./state { database }
 import ./translating
+import ./upgrading
 
 fn add_routes(edit router: http.Router<Text>) {
   accounts.add_routes(edit router)
@@ -56,7 +57,10 @@ pub fn serve(batch: reading.Batch) {
 
   // Check the settings first, since opening the data may upgrade it, and that can't be undone.
   http_config.validate(host)
-  with saved_state.Store = database.open(), settings.Given = settings.give(batch) {
+  store = database.open()
+  operator = store.operator()
+  with saved_state.Store = take store, settings.Given = settings.give(batch) {
+    upgrading.leave_out_authors(operator)
     members.add_admin_from_env("ADMIN_NAME", "ADMIN_PASSWORD", database, role: roles.admin)
     cores.each(config.core_count(port), _ => {
       http.serve(

@@ -279,7 +279,7 @@ pub fn State.view(self, resident_id: Str, post_id: Str) -> View {
   is_own = @is_author(resident_id, post_id)
   view = @views.get((resident_id, post_id)) else View { post: post_id, is_own }
   if view.post != post_id { panic("a view is kept under its own post") }
-  if view.is_own != is_own { panic("only an author's view is marked as their own") }
+  if view.is_own != is_own { panic("authors' views are marked before the server starts") }
   view
 }
 
@@ -288,13 +288,16 @@ pub fn State.edit_view(edit self, resident_id: Str, post_id: Str, changed: fn(Vi
   post = @post(post_id)
   was = @view(resident_id, post_id)
   next = changed(was)
-  if next == was { return }
+  if next != was { @replace_view(resident_id, post, was, next) }
+}
 
-  @views.put((resident_id, post_id), next)
+// `post` and `was` have to be as they're stored.
+pub fn State.replace_view(edit self, resident_id: Str, post: Post, was: View, next: View) {
+  @views.put((resident_id, was.post), next)
   counts = Counts {
     readers: post.counts.readers - was.readers() + next.readers(),
     votes: post.counts.votes - was.votes() + next.votes(),
   }
 
-  if counts != post.counts { @posts.put(post_id, Post { ..post, counts }) }
+  if counts != post.counts { @posts.put(was.post, Post { ..post, counts }) }
 }

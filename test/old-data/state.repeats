@@ -1,0 +1,1 @@
+"9cØ÷ašRµ‚Nrˆ’$Tú¸6•lßoÍhg’WÀ¢@æ

@@ -1,0 +1,100 @@
+// Runs the built server on old-data/, which was saved when authors still counted. It has:
+//
+//   post       author  shown to                  votes from
+//   bus        Siân    Siân, Bob, Eve            Siân, Bob
+//   bins       Bob     Bob, Eve                  Bob, Eve
+//   self_vote  Eve     Eve                       Eve
+//   thanks     Siân    Siân (in both), Tom       Tom
+//   misfiled   Mair    Mair, who can't read it
+//
+// The last two are replies. `thanks` is in Welsh with Tom's translation, and the rest are `en`.
+import exec
+import io
+import json
+import settings
+import web
+
+const old_data = embed "old-data/"
+
+const bus = "0664a20b24593810eed20c292187aead"
+const bins = "0664a20b2470a875e8d00e516c88d7f8"
+const self_vote = "0664a20b248048dc5a33206132f2065e"
+const thanks = "0664a20b248430c66308578b59cf4f5d"
+const misfiled = "0664a20b248c0008a252597c55158244"
+
+fn start() -> exec.Child {
+  program = settings.program("PROGRAM") else panic("PROGRAM isn't set")
+  options = exec.Start { output: :pipe, error: :inherit, overrides: exec.any_environment() }
+  :started(server) = exec.start(program, options) else panic("the server didn't start")
+  if Exec.stream(server, :output)?.next() is none { panic("the server didn't start") }
+  server
+}
+
+fn check(holds: Bool, what: Str) {
+  if not holds { panic("expected that {what}") }
+}
+
+// Fails unless the server answers with a 2xx status. An empty reply is read as null.
+fn call(api: web.Client, method: Str, path: Url, body: Str = "") -> json.Doc {
+  reply = api.request(path, web.Request { method, body: :bytes("application/json", body) })
+  json.parse(if reply.body.is_empty() { "null".bytes } else { reply.body[..] })
+}
+
+fn sign_in(name: Str) -> web.Client {
+  url = settings.url("URL") else panic("URL isn't set")
+  guest = web.Client { site: web.site(url) }
+  form = json.object().put("name", name).put("password", "{name} password").finish()
+  token = call(guest, "POST", "/login", form).at("token").text()
+  web.Client { ..guest, auth: web.bearer_from_secret(copy token, url) }
+}
+
+// Returns a post's readers, votes and approval.
+fn reception_of(api: web.Client, id: Str) -> (Int, Int, Int) {
+  reply = call(api, "GET", "/posts/{id}/reception")
+  reception = reply.at("reception")
+  (reception.at("readers").int(), reception.at("votes").int(), reception.at("approval").int())
+}
+
+fn own_view(api: web.Client, id: Str) -> Text {
+  call(api, "GET", "/posts/{id}/reception").at("you").json()
+}
+
+fn check_counts(api: web.Client, when: Str) {
+  for (id, expected) in [
+    (bus, (2, 1, 91_751)),
+    (bins, (1, 1, 200_000)),
+    (self_vote, (0, 0, 0)),
+    (thanks, (1, 1, 200_000)),
+    (misfiled, (0, 0, 0)),
+  ] {
+    check(reception_of(api, id) == expected, "{id} has {expected} {when}")
+  }
+}
+
+fn main() {
+  io.make_folders("data")
+  for (name, contents) in old_data { io.save("data/{name}", contents) }
+
+  var server = start()
+  (sian, bob, tom) = (sign_in("sian"), sign_in("bob"), sign_in("tom"))
+  check_counts(tom, "at first")
+  check(own_view(sian, bus) == `{"cy":"unseen","en":"readable","voted":false}`, "her vote has gone")
+  check(own_view(bob, bus) == `{"cy":"unseen","en":"readable","voted":true}`, "his stands")
+
+  // As it was saved, `self_vote` was ahead of `misfiled`. Now they tie, and the newer leads.
+  queue = call(tom, "GET", "/translation-queue")
+  entries =
+    queue.at("entries").items().map(it => (it.at("post").at("id").text(), it.at("priority").int()))
+  check(entries.map(it => copy it.0) == [bins, bus, misfiled, self_vote], "the queue is reordered")
+  check(entries.map(it => it.1) == [200_000, 91_751, 0, 0], "it has the new priorities")
+
+  _ = call(sian, "DELETE", "/posts/{bus}/vote")
+  check_counts(tom, "after Siân takes her vote back")
+  _ = call(sian, "PUT", "/me/languages", `{"reads":["cy"]}`)
+  check_counts(tom, "after she drops English")
+
+  _ = exec.stop(server, :kill, 0s)
+  server = start()
+  check_counts(tom, "after a restart")
+  _ = exec.stop(server, :kill, 0s)
+}
