@@ -83,3 +83,7 @@ pub fn state_languages(resident: TestClient, reads: List<Language>) {
 pub fn put_translation(translator: TestClient, id: Str, language: Language, text: Str) -> Reply {
   translator.put("/posts/{id}/translation", post_body(language, text))
 }
+
+pub fn correct_post(translator: TestClient, id: Str, language: Language) -> Reply {
+  translator.put("/posts/{id}/language", json.object().put("language", language).finish())
+}

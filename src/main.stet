@@ -11,6 +11,7 @@ import server/http
 import server/members
 import server/saved_state
 import ./accounts
+import ./correcting
 import ./posting
 import ./privacy
 import ./showing
@@ -32,6 +33,7 @@ fn add_routes(edit router: http.Router<Text>) {
   reading.add_routes(edit router)
   roles.add_routes(edit router)
   translating.add_routes(edit router)
+  correcting.add_routes(edit router)
   queue.add_routes(edit router)
   router.health("/healthz", () => true)
 }

@@ -14,13 +14,17 @@ fn set_up_resident(name: Str) -> Customer {
   for shown in [id, liked] { _ = open_post(resident, shown) }
   _ = vote_for(resident, liked)
   _ = helpers.put_translation(translator, id, :en, "Good morning from {name}")
-  _ = helpers.write_reply(resident, id, :en, "Hello from {name}")
+  reply = helpers.write_reply(resident, id, :cy, "Hello from {name}")
+  _ = open_post(translator, reply)
+  _ = helpers.correct_post(translator, reply, :en)
   _ = translator.get("/translation-queue?from=_")
   helpers.state_languages(resident, [:en, :cy])
   Customer {
     people: [resident],
     staff: [helpers.sign_in("council"), translator],
-    staff_only: ["/translators/*", "/posts/:id/translation", "/translation-queue"],
+    staff_only: [
+      "/translators/*", "/posts/:id/translation", "/posts/:id/language", "/translation-queue",
+    ],
     leavers: [(spare, spare.new_request("POST", "/logout", ""))],
   }
 }

@@ -108,14 +108,40 @@ pub State is saved_state.Stored {
 
     posts_are_fixed = posts.all_changes(before.posts, (_, was, next) => match (was, next) {
       (none, some(post)) => post.author == tx.user_id and post.posted == tx.now
-      (some(earlier), some(post)) => post
-        == Post { ..earlier, counts: post.counts, is_translated: post.is_translated }
+      (some(earlier), some(post)) => post == Post {
+        ..earlier,
+        language: post.language,
+        counts: post.counts,
+        is_translated: post.is_translated,
+      }
       (_, none) => false
     })
 
-    kept_posts_are_fixed =
-      tx.keeps_rule("a post keeps its true author, language and age", posts_are_fixed)
+    kept_posts_are_fixed = tx.keeps_rule("a post keeps its true author and age", posts_are_fixed)
     proved require kept_posts_are_fixed
+
+    corrected_in_time = posts.all_changes(before.posts, (id, was, next) => {
+      corrected_language(before, after, id) is none
+        or (was?.is_translated == false and next?.is_translated == false)
+    })
+
+    kept_corrected_in_time =
+      tx.keeps_rule("a translated post keeps its language", corrected_in_time)
+    proved require kept_corrected_in_time
+
+    corrected_by_translator = posts.all_changes(before.posts, (id, _, _) => {
+      corrected_language(before, after, id) is none
+        or (tx.role >= roles.translator and before.is_bilingual(tx.user_id))
+    })
+
+    tx.guard_rule("only a translator corrects a post's language", corrected_by_translator)
+
+    showings_move_too = posts.all_changes(before.posts, (id, _, _) => {
+      language = corrected_language(before, after, id) else return true
+      after.has_no_showings(id, language.other())
+    })
+
+    tx.guard_rule("a correction leaves no showing in the wrong language", showings_move_too)
 
     follows_parent = posts.all_changes(before.posts, (_, was, next) => match (was, next) {
       (none, some(post)) => match post.parent {
@@ -153,12 +179,18 @@ pub State is saved_state.Stored {
 
     // The rules on views make a post's counts the numbers of different residents who read it, and
     // who voted for it.
-    own_views = views.all_changes(before.views, ((resident_id, post_id), _, next) => {
-      resident_id == tx.user_id and next?.post == post_id
+    own_views = views.all_changes(before.views, ((resident_id, post_id), was, next) => {
+      next?.post == post_id and match corrected_language(before, after, post_id) {
+        none => resident_id == tx.user_id
+        some(language) => was is some(earlier)
+          and next == earlier.corrected_to(language, after.can_read(resident_id, language))
+      }
     })
 
-    kept_own_views =
-      tx.keeps_rule("a resident has one view of a post, and only they can change it", own_views)
+    kept_own_views = tx.keeps_rule(
+      "a resident has one view of a post, which only they or a correction can change",
+      own_views,
+    )
     proved require kept_own_views
 
     readers_add_up = views.totals_match(
@@ -236,6 +268,18 @@ pub State is saved_state.Stored {
   }
 }
 
+// Returns a post's new language, if this change has given it one.
+fn corrected_language(before: State, after: State, post_id: Str) -> Language? {
+  (was, next) = (try before.posts.get(post_id), try after.posts.get(post_id))
+  if next.language != was.language { next.language } else { none }
+}
+
+fn State.has_no_showings(self, post_id: Str, language: Language) -> Bool {
+  @residents.all().keys().all(resident_id => {
+    (@views.get((resident_id, post_id))?.showing(language) else :unseen) is :unseen
+  })
+}
+
 pub fn State.resident(self, id: Str) -> Resident {
   @residents.get(id) else fail error.conflict("State your languages first.", code: "no_languages")
 }
@@ -244,6 +288,10 @@ pub fn State.can_read(self, resident_id: Str, language: Language) -> Bool {
   claim result == (@residents.row(resident_id) is some(stated) and stated.reads.has(language))
 
   @residents.get(resident_id) is some(resident) and resident.reads.has(language)
+}
+
+pub fn State.is_bilingual(self, resident_id: Str) -> Bool {
+  @can_read(resident_id, :cy) and @can_read(resident_id, :en)
 }
 
 pub fn State.readable_showings(self, resident_id: Str, language: Language) -> Int {

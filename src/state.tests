@@ -1,5 +1,6 @@
 // These tests break each rule in `State.rules` on purpose. The routes never do, so nothing else
 // would notice if a rule were weakened or removed.
+import ./visits { PageOfVisit }
 
 fn post_by(author: Str) -> Post { Post { author, language: :cy, posted: Moment.epoch() } }
 
@@ -10,15 +11,19 @@ fn forum() -> State {
   state.residents.put("ann", Resident { name: "ann", reads: [:cy] })
   state.residents.put("bo", Resident { name: "bo", reads: [:en] })
   state.residents.put("cai", Resident { name: "cai", reads: [:cy] })
+  state.residents.put("tom", Resident { name: "tom", reads: [:cy, :en] })
   state.posts.put("p", post_by("cai"))
   state.originals.put("p", "Bore da")
   state.last_visits.put("ann", 2)
   state
 }
 
-// Returns the name of the rule that `user_id` would break by making this edit. Tom is a translator.
 fn broken_rule(user_id: Str, make_edit: fn(edit State)) -> Text? {
-  before = forum()
+  broken_rule_in(forum(), user_id, make_edit)
+}
+
+// Returns the name of the rule that `user_id` would break by making this edit. Tom is a translator.
+fn broken_rule_in(before: State, user_id: Str, make_edit: fn(edit State)) -> Text? {
   role = if user_id == "tom" { roles.translator } else { 0 }
   var after = copy before, tx = saved_state.fake_tx(user_id, Moment.epoch(), role)
   make_edit(edit after)
@@ -33,15 +38,13 @@ test "only a resident can state their own languages" {
     == "only a resident can state their own languages"
 }
 
-test "a post keeps its true author, language and age" {
-  rule = "a post keeps its true author, language and age"
+test "a post keeps its true author and age" {
+  rule = "a post keeps its true author and age"
   later = Post { ..post_by("cai"), posted: Moment.epoch() + 1h }
-  in_english = Post { ..post_by("cai"), language: :en }
   expect broken_rule("ann", state => state.posts.put("q", post_by("ann"))) is none
   expect broken_rule("bo", state => state.posts.put("q", post_by("ann"))) == rule
   expect broken_rule("cai", state => state.posts.put("q", later)) == rule
   expect broken_rule("cai", state => state.posts.put("p", later)) == rule
-  expect broken_rule("cai", state => state.posts.put("p", in_english)) == rule
   expect broken_rule("cai", state => state.posts.remove("p")) == rule
 }
 
@@ -62,8 +65,8 @@ fn put_view(edit state: State, resident_id: Str, view: View, counts: Counts) {
   state.posts.put("p", Post { ..post_by("cai"), counts })
 }
 
-test "a resident has one view of a post, and only they can change it" {
-  rule = "a resident has one view of a post, and only they can change it"
+test "a resident has one view of a post, which only they or a correction can change" {
+  rule = "a resident has one view of a post, which only they or a correction can change"
   (view, counts) = (View { post: "p", cy: :readable }, Counts { readers: 1 })
   expect broken_rule("ann", state => put_view(edit state, "ann", view, counts)) is none
   expect broken_rule("bo", state => put_view(edit state, "ann", view, counts)) == rule
@@ -154,6 +157,61 @@ test "a post is marked as translated when it has a translation" {
   rule = "a post is marked as translated when it has a translation"
   expect broken_rule("tom", state => put_translation(edit state, "tom")) == rule
   expect broken_rule("tom", state => mark_translated(edit state)) == rule
+}
+
+fn make_english(edit state: State) {
+  _ = state.posts.update("p", post => { post.language = :en })
+}
+
+test "only a translator corrects a post's language" {
+  rule = "only a translator corrects a post's language"
+  expect broken_rule("tom", state => make_english(edit state)) is none
+
+  var swapped = forum()
+  swapped.residents.put("cai", Resident { name: "cai", reads: [:cy, :en] })
+  swapped.residents.put("tom", Resident { name: "tom", reads: [:en] })
+  for who in ["cai", "tom"] {
+    expect broken_rule_in(swapped, who, state => make_english(edit state)) == rule
+  }
+}
+
+test "a translated post keeps its language" {
+  var translated = forum()
+  translate(edit translated, "tom")
+  expect broken_rule_in(translated, "tom", state => make_english(edit state))
+    == "a translated post keeps its language"
+}
+
+fn read_by_ann() -> State {
+  var state = forum()
+  put_view(edit state, "ann", View { post: "p", cy: :readable }, Counts { readers: 1 })
+  state
+}
+
+test "a correction leaves no showing in the wrong language" {
+  expect broken_rule_in(read_by_ann(), "tom", state => make_english(edit state))
+    == "a correction leaves no showing in the wrong language"
+}
+
+test "a correction moves the showings of its post, and does nothing else to a view" {
+  rule = "a resident has one view of a post, which only they or a correction can change"
+  moved = View { post: "p", en: :unreadable }
+  listings = moved.listings.adding(PageOfVisit { visit: 1, page: 0 })
+  (view, is_corrected, expected) = each<(View, Bool, Str?)>(
+    (moved, true, none),
+    (moved, false, rule),
+    (View { post: "p" }, true, rule),
+    (View { ..moved, en: :readable }, true, rule),
+    (View { ..moved, has_voted: true }, true, rule),
+    (View { ..moved, listings }, true, rule),
+  )
+
+  broken = broken_rule_in(read_by_ann(), "tom", state => {
+    put_view(edit state, "ann", view, Counts { readers: view.readers(), votes: view.votes() })
+    if is_corrected { make_english(edit state) }
+  })
+
+  expect broken == expected
 }
 
 test "a resident's own visits count up" {

@@ -42,6 +42,14 @@ pub fn View.after_showing(self, language: Language, reads: Languages) -> View {
   if @showing(language) is :unseen { @with_showing(language, :unreadable) } else { self }
 }
 
+// The view once its post, which has no translation, is found to have been in `language` all along.
+// `can_read` is whether the resident reads that now, since nothing records what they read before.
+pub fn View.corrected_to(self, language: Language, can_read: Bool) -> View {
+  earlier = @showing(language.other())
+  moved: Showing = if earlier is :readable and not can_read { :unreadable } else { earlier }
+  @with_showing(language.other(), :unseen).with_showing(language, moved)
+}
+
 // A vote stands even if its voter later drops the language that they read the post in. An author's
 // showings are recorded, but never make them a reader.
 pub fn View.is_reader(self) -> Bool {
