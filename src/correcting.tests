@@ -1,4 +1,5 @@
-import server/scenarios { TestClient, anonymous, kill, start, stored_rows }
+import tasks
+import server/scenarios { TestClient, anonymous, kill, start, stored_rows, wait }
 import ./helpers {
   appoint_translator, correct_post, counts_of, is_refused, open_post, own_view, put_translation,
   read_and_vote, sign_in, sign_up, sign_up_author, state_languages, vote_for, with_server,
@@ -152,5 +153,64 @@ test "a corrected reply keeps all but its language, and its author still doesn't
     queue = tom.get("/translation-queue")
     expect queue.text_at("entries.0.context.1.language") == "cy"
     expect queue.json_at("entries.0.context.1.needs_translation") == "true"
+  })
+}
+
+test "showings, votes and changes of language that race with a correction leave the counts true" {
+  set_time_limit(120s)
+  with_server(() => {
+    (bob, eve, cai) = (sign_up("bob", [:en]), sign_up("eve", [:en]), sign_up("cai", [:cy, :en]))
+    tom = appoint_translator("tom")
+    id = write_post(sign_up_author(), :en, "Bore da")
+    for resident in [bob, cai] { _ = open_post(resident, id) }
+    statuses = simulate(only: [], () => tasks.map_index(5, i => match i {
+      0 | 1 => correct_post(tom, id, :cy).status()
+      2 => open_post(eve, id).status()
+      3 => cai.put("/me/languages", `{"reads":["en"]}`).status()
+      else => vote_for(bob, id).status()
+    }))
+
+    expect statuses[..4] == [204, 204, 200, 204]
+    expect (statuses[4], counts_of(tom, id)) is (204, (1, 1)) | (409, (0, 0))
+    for resident in [eve, cai] {
+      expect own_view(resident, id) == `{"cy":"unreadable","en":"unseen","voted":false}`
+    }
+  })
+}
+
+test "of a correction and a translation that race, just one is accepted" {
+  with_server(() => {
+    (sian, tom) = (sign_up_author(), appoint_translator("tom"))
+    id = write_post(sian, :en, "Bore da")
+    (corrected, translated) = simulate(
+      only: [],
+      () => tasks.all(
+        () => correct_post(tom, id, :cy),
+        () => put_translation(tom, id, :cy, "Shwmae"),
+      ),
+    )
+
+    expect (corrected.status(), translated.status(), open_post(sian, id).text_at("language")) is (
+      204,
+      409,
+      "cy",
+    ) | (409, 204, "en")
+  })
+}
+
+test "whatever fails, a correction is saved whole or not at all, and is kept once acknowledged" {
+  set_time_limit(120s)
+  with_server(() => {
+    (bob, cai, tom) = (sign_up("bob", [:en]), sign_up("cai", [:cy, :en]), appoint_translator("tom"))
+    id = write_post(sign_up_author(), :en, "Bore da")
+    for resident in [bob, cai] { _ = open_post(resident, id) }
+    reply = simulate(() => correct_post(tom, id, :cy))
+
+    wait(10s)  // If the connection broke, the server may still be at work.
+    is_corrected = tom.get("/translation-queue").text_at("entries.0.post.language") == "cy"
+    if reply.end is :status(204) { expect is_corrected }
+    expect counts_of(tom, id) == if is_corrected { (1, 0) } else { (2, 0) }
+    expect own_view(bob, id).contains(`"en":"unseen"`) == is_corrected
+    expect correct_post(tom, id, :cy).status() == 204 and counts_of(tom, id) == (1, 0)
   })
 }

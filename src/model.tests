@@ -1,9 +1,10 @@
 // Runs generated actions on the server and on a plain model, which keeps a list of every showing
 // and counts afresh each time. The model calls none of the server's code.
+import json
 import server/scenarios { Reply, TestClient, kill, move_clock, start }
 import ./helpers {
-  appoint_translator, counts_of, each_text, is_refused, put_translation, sign_up, state_languages,
-  vote_for, with_server, write_post, write_reply,
+  appoint_translator, correct_post, own_view, counts_of, each_text, is_refused, put_translation,
+  sign_up, state_languages, vote_for, with_server, write_post, write_reply,
 }
 import ./languages { Language }
 
@@ -24,6 +25,7 @@ type Action =
   | read_and_vote(Who, Which)
   | withdraw(Who, Which)
   | translate(Which)
+  | correct(Which, Language)
   | work_on_queue(Limit, Which)  // reads its next page, and translates up to this many of the posts
   | restate(Who, Reads)
   | next_day
@@ -53,7 +55,8 @@ data Bookmark {
 }
 
 // A translator's pass through the queue. Both lists have posts with their approval. A post that's
-// translated or whose approval changes leaves them, since the pass then promises nothing about it.
+// translated or corrected, or whose approval changes, leaves them, since the pass then promises
+// nothing about it.
 data Pass { from: Text? = none, to_send: List<(Int, Int)>, sent: List<(Int, Int)> = [] }
 
 type Model {
@@ -61,6 +64,7 @@ type Model {
   translator: TestClient,
   reads: List<List<Language>>,
   posts: List<ModelPost> = [],
+  shown: List<ModelShowing> = [],
   understood: List<ModelShowing> = [],
   votes: List<(Who, Int)> = [],
   day: Int = 0,
@@ -143,6 +147,7 @@ fn Model.show(edit self, who: Who, post: Int, asked: Language?) -> Language {
   language = versions.first_where(it => it == asked)
     else versions.first_where(it => @reads[who].has(it))
     else original
+  @shown.push(ModelShowing { who, post, language })
   if @reads[who].has(language) { @understood.push(ModelShowing { who, post, language }) }
   language
 }
@@ -202,6 +207,32 @@ fn Model.translate(edit self, post: Int) {
   into = opposite(@posts[post].language)
   expect put_translation(@translator, @posts[post].id, into, "other {post}").status() == 204
   @posts[post].is_translated = true
+}
+
+fn Model.correct(edit self, post: Int, language: Language) {
+  reply = correct_post(@translator, @posts[post].id, language)
+  if language != @posts[post].language and @posts[post].is_translated {
+    expect is_refused(reply, 409, "already_translated")
+    return
+  }
+
+  expect reply.status() == 204
+  if language == @posts[post].language { return }
+  @posts[post].language = language
+  reads = copy @reads
+  @understood.retain(it => it.post != post or reads[it.who].has(language))
+  for edit it in @understood {
+    if it.post == post { it.language = language }
+  }
+
+  for edit it in @shown {
+    if it.post == post { it.language = language }
+  }
+
+  if edit @pass is some(pass) {
+    pass.to_send.retain(it => it.0 != post)
+    pass.sent.retain(it => it.0 != post)
+  }
 }
 
 fn Model.waiting(self) -> List<(Int, Int)> { @queue().map(post => (post, @approval(post))) }
@@ -272,6 +303,7 @@ fn Model.act(edit self, action: Action) {
       @votes.retain(it => it != (who, which % count))
     }
     :translate(which) => @translate(which % count)
+    :correct(which, language) => @correct(which % count, language)
     :work_on_queue(limit, most) => {
       page = @read_queue(limit)
       for post in page.first_items(most) { @translate(post) }
@@ -339,6 +371,26 @@ fn Model.compare(self) {
   for limit in [1, 2, 100] { @compare_queue(limit) }
 }
 
+fn Model.compare_own_view(self, who: Who, post: Int) {
+  var you = json.object()
+  for language in Language.all {
+    showing = ModelShowing { who, post, language }
+    you = you.put(
+      language.name,
+      if @understood.has(showing) {
+        "readable"
+      } else if @shown.has(showing) {
+        "unreadable"
+      } else {
+        "unseen"
+      },
+    )
+  }
+
+  expect own_view(@clients[who], @posts[post].id)
+    == you.put("voted", @votes.has((who, post))).finish()
+}
+
 fn check_against_model(opening: List<Action>, actions: Actions) {
   with_server(() => {
     reads: List<List<Language>> = [[:cy], [:en], [:cy, :en]]
@@ -349,6 +401,10 @@ fn check_against_model(opening: List<Action>, actions: Actions) {
     for action in actions {
       model.act(action)
       model.compare()
+    }
+
+    for who in 0..=2 {
+      for post in model.indexes() { model.compare_own_view(who, post) }
     }
 
     if model.pass is not none { _ = model.read_queue(100) }
@@ -380,5 +436,16 @@ test "the server agrees with the model where posts have votes, and visits are un
   for post in 0..6 { opening.push(:read_and_vote(2, post)) }
   opening.append([:read_and_vote(1, 1), :browse(0, none, 2), :browse(0, 0, 1), :browse(0, none, 1)])
   opening.push(:work_on_queue(2, 0))
+  check_against_model(opening, actions)
+}
+
+// A correction only has work to do on a post that has been shown.
+test "the server agrees with the model where everyone has been shown posts that are then corrected" (
+  actions: Actions,
+) {
+  set_time_limit(120s)
+  var opening: List<Action> = [:write(:en, none), :write(:en, 2), :write(:cy, 1)]
+  for who in 0..=2 { opening.push(:browse(who, none, 3)) }
+  opening.append([:vote(1, 1), :vote(2, 2), :work_on_queue(1, 0), :correct(1, :cy)])
   check_against_model(opening, actions)
 }

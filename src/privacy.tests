@@ -83,6 +83,30 @@ test "nobody else can tell which of two residents reads Welsh" {
   })
 }
 
+fn correct_after_splitting(
+  tom: TestClient,
+  id: Str,
+  welsh_reader: TestClient,
+  english_reader: TestClient,
+) -> Reply {
+  reply = split_languages(welsh_reader, english_reader)
+  for resident in [welsh_reader, english_reader] { _ = open_post(resident, id) }
+  expect helpers.correct_post(tom, id, :en).status() == 204
+  reply
+}
+
+test "nobody else can tell whose showing a correction stopped counting" {
+  two_worlds.run(with_server, worlds => {
+    Forum { bo, cai, outsiders, thread } = forum()
+    _ = worlds.secretly_either(
+      bo,
+      outsiders,
+      () => correct_after_splitting(outsiders[1], thread, bo, cai),
+      () => correct_after_splitting(outsiders[1], thread, cai, bo),
+    )
+  })
+}
+
 test "the log doesn't say which post a resident read or voted for" {
   with_server(() => {
     Forum { bo, thread, .. } = forum()
