@@ -9,7 +9,8 @@ import ./state { database, Post, State }
 import ./translating
 
 pub fn add_routes(edit router: http.Router<Text>) {
-  router.write("PUT /posts/:id/language", correct)
+  // A correction is one change however many were shown the post, and 100,000 take most of a second.
+  router.with(http.Options { cpu: 60s }, group => group.write("PUT /posts/:id/language", correct))
 }
 
 // A correction is rare, so it asks after each resident. An index of views by post would cost memory

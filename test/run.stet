@@ -139,6 +139,16 @@ fn main() {
   _ = read_everything(tom)
   _ = call(tom, "PUT", "/posts/{thread}/vote")
 
+  // Ann and Tom read both languages, so they still count.
+  for id in waiting {
+    _ = call(tom, "PUT", "/posts/{id}/language", `{"language":"en"}`)
+  }
+
+  check(readers_of(tom, waiting[0]) == 2, "a correction keeps those who can read the post")
+  for id in waiting {
+    _ = call(tom, "PUT", "/posts/{id}/language", `{"language":"cy"}`)
+  }
+
   // This is corrected in several changes.
   _ = call(ann, "PUT", "/me/languages", `{"reads":["en"]}`)
 
