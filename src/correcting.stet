@@ -4,6 +4,7 @@ import json { Json }
 import server/http { Request, Response }
 import server/verbs { Verbs }
 import ./languages { Language }
+import ./reading { is_no_worse_off }
 import ./roles { Translator }
 import ./state { database, Post, State }
 import ./translating
@@ -13,17 +14,79 @@ pub fn add_routes(edit router: http.Router<Text>) {
   router.with(http.Options { cpu: 60s }, group => group.write("PUT /posts/:id/language", correct))
 }
 
-// A correction is rare, so it asks after each resident. An index of views by post would cost memory
+// Whether the resident has the view that a correction should leave them with.
+spec fn is_moved(
+  before: State,
+  after: State,
+  resident_id: Str,
+  post_id: Str,
+  language: Language,
+) -> Bool {
+  can_read = before.residents.row(resident_id) is some(resident) and resident.reads.has(language)
+  match before.views.row((resident_id, post_id)) {
+    some(was) => after.views.row((resident_id, post_id)) == was.corrected_to(language, can_read)
+    none => after.views.row((resident_id, post_id)) is none
+  }
+}
+
+// A correction is rare, so it looks up each resident. An index of views by post would cost memory
 // and time at every showing.
 fn move_showings(edit state: State, post_id: Str, language: Language) {
-  for resident_id in state.residents.all().keys() {
+  claim every id: Text { is_no_worse_off(old state, state, id) }
+  claim if succeeds {
+    every id: Text {
+      if state.residents.row(id) is not none { is_moved(old state, state, id, post_id, language) }
+    }
+  }
+
+  residents = state.residents.all().keys()
+  for done, resident_id in residents {
+    invariant every id: Text { is_no_worse_off(old state, state, id) }
+    invariant every i in 0..done { is_moved(old state, state, residents[i], post_id, language) }
+    invariant every key: (Text, Text) {
+      state.views.row(key) == (old state).views.row(key)
+        or (key.1 == post_id and any i in 0..done { residents[i] == key.0 })
+    }
+
+    invariant state.posts.row(post_id)?.language == (old state).posts.row(post_id)?.language
+
     if not state.views.has((resident_id, post_id)) { continue }
     can_read = state.can_read(resident_id, language)
     state.edit_view(resident_id, post_id, view => view.corrected_to(language, can_read))
   }
 }
 
+// Whether the resident lowers the post's approval.
+spec fn counts_against(state: State, resident_id: Str, post_id: Str) -> Bool {
+  state.views.row((resident_id, post_id)) is some(view) and view.readers() > view.votes()
+}
+
 pub fn correct_language(edit state: State, translator_id: Str, post_id: Str, language: Language) {
+  claim succeeds
+    == ((old state).can_read(translator_id, :cy)
+      and (old state).can_read(translator_id, :en)
+      and (old state).posts.row(post_id) is some(stored)
+      and (stored.language == language or not stored.is_translated))
+  claim if succeeds { state.posts.row(post_id)?.language == language }
+  spec is_new = (old state).posts.row(post_id)?.language != language
+  claim if not is_new { identical(state, old state) }
+  claim if succeeds and is_new {
+    every id: Text {
+      if state.residents.row(id) is not none { is_moved(old state, state, id, post_id, language) }
+    }
+  }
+
+  // No post gains a reader, or gains or loses a vote, and only those who can read this one still
+  // count against it.
+  claim every id: Text { is_no_worse_off(old state, state, id) }
+  claim if succeeds and is_new {
+    every id: Text {
+      if state.residents.row(id) is some(resident) and counts_against(state, id, post_id) {
+        resident.reads.has(language)
+      }
+    }
+  }
+
   translating.check_bilingual(state, translator_id)
   post = state.post(post_id)
   if language == post.language { return }

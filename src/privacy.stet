@@ -1,5 +1,6 @@
 // Proves that one resident's views, votes and languages make no difference to what another is sent,
 // as long as the totals stay the same. Nothing calls this code. A new reply needs a proof here.
+import ./correcting
 import ./languages { Language, Languages }
 import ./queue
 import ./showing
@@ -71,7 +72,7 @@ pub fn votes_and_receptions_keep_secrets(
   id: Str,
   now: Moment,
 ) -> ProofOnly<Bool> fails nothing {
-  claim result
+  claim result by { cases vote }
 
   if caller == owner { return proof_only(true) }
   other = with_secret(state, owner, secret)
@@ -80,6 +81,31 @@ pub fn votes_and_receptions_keep_secrets(
   after =
     outcome(() => showing.reception_for(after_voting(other, vote, caller, id), caller, id, now))
   proof_only(identical(before, after))
+}
+
+fn is_accepted(state: State, caller: Str, id: Str, language: Language) -> Bool fails nothing {
+  var next = copy state
+
+  // allow(lost-edit): only the answer is wanted
+  correcting.correct_language(edit next, caller, id, language) catch _ { return false }
+  true
+}
+
+pub fn a_correction_keeps_secrets(
+  state: State,
+  owner: Str,
+  secret: Secret,
+  caller: Str,
+  id: Str,
+  language: Language,
+) -> ProofOnly<Bool> fails nothing {
+  claim result
+
+  if caller == owner { return proof_only(true) }
+  other = with_secret(state, owner, secret)
+  before = is_accepted(state, caller, id, language)
+  after = is_accepted(other, caller, id, language)
+  proof_only(before == after)
 }
 
 pub fn the_queue_keeps_views_secret(

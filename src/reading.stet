@@ -16,7 +16,7 @@ pub fn add_routes(edit router: http.Router<Text>) {
 // Other writers wait for a change, so a long history is corrected this many views at a time.
 pub data Batch { views: Int } where views > 0
 
-spec fn is_no_worse_off(before: State, after: State, id: Str) -> Bool {
+pub spec fn is_no_worse_off(before: State, after: State, id: Str) -> Bool {
   was = before.posts.row(id) else return true
   after.posts.row(id) is some(post)
     and post.counts.votes == was.counts.votes

@@ -180,11 +180,11 @@ pub State is saved_state.Stored {
     // The rules on views make a post's counts the numbers of different residents who read it, and
     // who voted for it.
     own_views = views.all_changes(before.views, ((resident_id, post_id), was, next) => {
-      next?.post == post_id and match corrected_language(before, after, post_id) {
-        none => resident_id == tx.user_id
-        some(language) => was is some(earlier)
-          and next == earlier.corrected_to(language, after.can_read(resident_id, language))
-      }
+      next?.post == post_id
+        and (resident_id == tx.user_id
+          or (corrected_language(before, after, post_id) is some(language)
+            and was is some(earlier)
+            and next == earlier.corrected_to(language, after.can_read(resident_id, language))))
     })
 
     kept_own_views = tx.keeps_rule(

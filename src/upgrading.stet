@@ -20,6 +20,15 @@ fn unmarked_posts(state: State) -> Map<Text, List<Text>> {
 }
 
 fn leave_out_author(edit state: State, author: Str, post_id: Str) {
+  // The post loses just what its author had added.
+  claim if succeeds {
+    (old state).posts.row(post_id) is some(before)
+      and state.posts.row(post_id) is some(after)
+      and (old state).views.row((author, post_id)) is some(view)
+      and after.counts.readers == before.counts.readers - view.readers()
+      and after.counts.votes == before.counts.votes - view.votes()
+  }
+
   if not state.is_author(author, post_id) { panic("a post's author never changes") }
   was = state.views.get((author, post_id)) else panic("no view is removed")
   if was.post != post_id { panic("a view is kept under its own post") }

@@ -45,6 +45,12 @@ pub fn View.after_showing(self, language: Language, reads: Languages) -> View {
 // The view once its post, which has no translation, is found to have been in `language` all along.
 // `can_read` is whether the resident reads that now, since nothing records what they read before.
 pub fn View.corrected_to(self, language: Language, can_read: Bool) -> View {
+  claim result.showing(language.other()) is :unseen
+  claim (result.showing(language) is :unseen) == (@showing(language.other()) is :unseen)
+  claim (result.showing(language) is :readable)
+    == (@showing(language.other()) is :readable and can_read)
+  claim result == View { ..self, cy: result.cy, en: result.en }
+
   earlier = @showing(language.other())
   moved: Showing = if earlier is :readable and not can_read { :unreadable } else { earlier }
   @with_showing(language.other(), :unseen).with_showing(language, moved)
