@@ -12,7 +12,13 @@ and the open questions.
 It listens on 127.0.0.1:8080 and saves its data in data/. `HOST`, `PORT` and `DATA` change those.
 All the data is also held in memory: 100,000 short posts and a million views took about 180 MB.
 
-Here Siân posts in Welsh and votes, and then translates her post for Bob, who reads only English:
+**Anyone who can reach the service can join and fill it,** and nothing can be taken down. Once it's
+full, nobody can open the front page. So a council has to control who reaches it.
+
+Data from when authors counted is brought up to date before any request is served, which took 2 s
+for 100,000 posts. An earlier release can't open it afterwards, so take a backup first.
+
+Here Siân posts in Welsh, and then translates her post for Bob, who reads only English:
 
     call() { curl -s -X "$2" "127.0.0.1:8080$3" ${1:+-H "Authorization: Bearer $1"} --json "$4"; }
     field() { sed "s/.*\"$1\":\"\([^\"]*\)\".*/\1/"; }
@@ -22,14 +28,14 @@ Here Siân posts in Welsh and votes, and then translates her post for Bob, who r
     ADMIN=$(call '' POST /login '{"name":"council","password":"choose a long password"}' | field token)
 
     ID=$(call $SIAN POST /posts '{"language":"cy","text":"Mae angen bws hwyr"}' | field id)
-    call $SIAN POST /show/front-page
-    call $SIAN PUT /posts/$ID/vote
+    call $SIAN POST /show/front-page        # She wrote it, so this isn't counted.
     call $BOB POST /show/front-page         # He can't read it, so this isn't counted.
 
     call $ADMIN PUT /translators/sian
     call $SIAN GET /translation-queue
     call $SIAN PUT /posts/$ID/translation '{"language":"en","text":"We need a late bus"}'
-    call $BOB POST /show/front-page         # Now he gets the English, and is its second reader.
+    call $BOB POST /show/front-page         # Now he gets the English, and is its first reader.
+    call $BOB PUT /posts/$ID/vote
     call $BOB GET /posts/$ID/reception
 
 ## Routes
@@ -48,9 +54,10 @@ A language is `cy` or `en`. Every route but `/join`, `/login` and `/healthz` nee
 | `POST /show/posts/:id/replies` | | Shows a post's direct replies, in order of score |
 | `POST /show/posts/:id` | | Shows one post |
 | `GET /posts/:id/reception` | | Returns its counts and score, and what's recorded of your own view and vote |
-| `PUT`, `DELETE /posts/:id/vote` | | Approves of a post, or takes that back |
+| `PUT`, `DELETE /posts/:id/vote` | | Approves of someone else's post, or takes that back |
 | `GET /translation-queue` | | For translators: what to translate next, each with its `context` |
 | `PUT /posts/:id/translation` | `language`, `text` | For translators: adds or corrects the other version |
+| `PUT /posts/:id/language` | `language` | For translators: corrects the language of an untranslated post |
 | `PUT`, `DELETE /translators/:name` | | For the admin: appoints or dismisses a translator |
 
 The `/show` routes are POSTs because they record what you were shown, so a client should call them
@@ -65,10 +72,20 @@ Showing a page can lower its posts, so asking for it again may give others, and 
 leave out both lots. A client that may retry should send an `idempotency-key` header, and repeat it.
 It then gets the first reply, or 409 if that ran to megabytes and was too large to keep.
 
+## Correcting a post's language
+
+Earlier showings become showings in the corrected language, and votes stand. A showing that counted
+goes on counting only if its resident reads that language **at the moment of the correction**. The
+server doesn't know what they read when they were shown it, so someone who has added the language
+since then still counts. A showing that didn't count doesn't start to, until they're shown it again.
+
+A correction is saved all at once, and other writes wait for it. That took 0.06 s for a post that
+10,000 residents had been shown, and 3.5 s for 400,000. With 800,000 it was refused with 413.
+
 ## The ranking
 
 - `readers` are the residents who were shown either version in a language that they read, and
-  `votes` are those of them who approve.
+  `votes` are those of them who approve. The post's author is never among them.
 - `approval` is the lower end of the Wilson score interval for votes out of readers, at two standard
   errors, in millionths. So 18 votes from 20 readers beat 60 from 400, and 30 from 50 beat 1 from 1.
 - `score` is `approval` less the post's age in seconds. A day costs 8.64 percentage points.
@@ -84,20 +101,34 @@ turns into JSON, and rely on its handler to pass the real caller.
 
 Proved of every change, whichever route makes it:
 - A post's readers and votes move exactly as its residents' views do. A resident has one view for
-  both versions, which is worth at most one reader and one vote.
+  both versions, which is worth at most one reader and one vote. No view is saved that makes an
+  author a reader or a voter of their own post.
 - A showing only starts to count in a language that its resident reads.
-- Only a post's reader can vote for it, and nobody can change another's languages, views or votes.
-- A post's words, author, language and age never change.
+- Only a post's reader can vote for it, and nobody can change another's languages or votes. Another's
+  view only changes along with its post's language, and then only by having its showing moved.
+- A post's words, author and age never change, and nor does its language once it's translated.
 
 Proved of showings, votes and scores:
 - Showing you a post in a language that you don't read changes no post's counts. The version that
   you're shown is the one that's recorded, and it comes with the post's own counts and score.
+- Showing you your own post changes none of its counts. Your vote for it is refused, and neither
+  that nor taking a vote back changes anything.
 - A reader's vote is accepted, and so is taking it back. A translator who reads both languages can
   translate any post, and that changes no counts.
 - When the showings in a dropped language stop counting, no post loses a vote or gains a reader.
 - Posts with the same counts and age have the same score, whatever their language.
 - `approval` is the Wilson bound to a millionth, and is never above the share of readers who voted.
   A vote never lowers it, and a reader who doesn't vote never raises it.
+
+Proved of correcting a post's language:
+- It's accepted just when the translator reads both languages, and the post exists and is either
+  untranslated or already in that language. In that last case nothing changes.
+- Otherwise the post has the new language, and every resident's showing is moved as described above.
+- No vote changes, no post gains a reader, and no resident who doesn't read the new language is left
+  counting against the post.
+
+Proved of older data: when an author's view is left out, the post loses just what that had added.
+Finding all of those views is only tested, on a small forum that the last release saved.
 
 Proved of a page of the front page or of replies:
 - Its posts belong to that list, and the scores that it shows never rise down the page.
@@ -122,13 +153,15 @@ Proved of the translators' queue:
 
 Proved of privacy, as long as the totals stay the same:
 - Another resident's views, votes and languages make no difference to a post as it's shown to you,
-  to its reception, or to whether your vote is accepted. Their views and votes make none to the queue.
+  to its reception, or to whether your vote or correction is accepted. Their views and votes make
+  none to the queue.
 - Only tested: that the same goes for which posts are on a page, for the other routes, and for who
   reads which language in the queue, and that the log doesn't say which post anyone read. Nothing
   checks how long a reply takes. In a small forum, the totals themselves may give someone away.
 
-Checked on every write, which is refused if it fails: only a translator translates, no showing still
-counts in a language that its resident has dropped, and nobody has over 10,000 posts.
+Checked on every write, which is refused if it fails: only a translator translates or corrects a
+language, a correction leaves no showing in the old one, no showing still counts in a language that
+its resident has dropped, and nobody has over 10,000 posts.
 
 Also only tested: the JSON that's sent, who may call each route, and requests that race or meet a
 crash, including between the batches in which a language is dropped. Generated sequences of requests
