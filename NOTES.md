@@ -1,9 +1,7 @@
 # Notes
 
 ## Open questions
-- **Should anything stop a translator from correcting a post and then correcting it back?** Nothing
-  does, even on their own post, and nothing records who did it. It sheds the readers who read only
-  one language and didn't vote, which raises the post until they're shown it again.
+None.
 
 ## Rules that must always hold
 1. Being shown a post in a language that I can't read never counts against it. If its language is
@@ -24,6 +22,13 @@
 9. Correcting a post's language never changes a vote or adds a reader, and leaves nobody counting
    against the post who doesn't read its language.
 10. Nothing that I'm shown or vote for as a post's author changes its counts.
+11. A hearing only shows me waiting posts that I can read, didn't write, and am not already a reader
+    of. A post is waiting while it has fewer than 20 readers and is under 604,800 seconds old.
+12. A waiting post that I could be offered is only left out if my answer is full of posts that come
+    before it, or has one by its author that does. The post that more residents can't read comes
+    first, then the one with fewer readers, and then the earlier.
+13. A hearing has at most one post by each author, and never takes a post past 20 readers.
+14. A hearing never makes a list that's being paged repeat a post or leave one out.
 
 ## Other rules
 The owner has decided these, which SPEC.md left open:
@@ -53,6 +58,9 @@ The owner has decided these, which SPEC.md left open:
 - A correction makes earlier showings into showings in the corrected language. One that counted goes
   on counting only if its resident reads that language, and one that didn't still doesn't. A voter
   remains a reader while their vote stands.
+- A translator may correct a post and correct it back, since the council appoints them and can
+  dismiss them. That sheds the readers who read only one language and didn't vote, even on the
+  translator's own post, and nothing records who did it.
 
 These are the program's own choices:
 - A correction moves the author's own showing in `you` by the same rule, though it never counts.
@@ -63,10 +71,12 @@ These are the program's own choices:
   visits the reader has going, as in other tabs. Until they start again, they miss a post that rises
   past their place, or that four newer visits of theirs have shown them. A page that's asked for
   twice counts as shown both times.
-- Paging through the queue gives each waiting post once, whatever is translated meanwhile and
+- Paging through the queue gives each untranslated post once, whatever is translated meanwhile and
   whoever joins. Until they start again, a translator misses a post that's written or rises ahead of
   their place, and may be sent one again if it has fallen. A post whose language is corrected takes
   a new place, so it too may be missed or sent again.
+- In a hearing, posts that tie and were posted at the same moment come in the order of their ids.
+- A hearing ignores `?language=` and `?from=` even if a list would refuse their values.
 - Age doesn't lower a post's priority in the queue. Ties go to the post that more residents can't
   read, then to the higher approval, and then to the newer.
 - Reading the queue counts as no showing. Its page ends early after a megabyte of text, but an
