@@ -1,6 +1,7 @@
 // Steps for the scenes, which run the real server on a simulated network, disk and clock.
 import json
-import server/scenarios { Reply, TestClient, anonymous, as_user }
+import time
+import server/scenarios { Reply, TestClient, anonymous, as_user, checkpoint, move_clock }
 import ./languages { Language }
 import ./main
 
@@ -55,6 +56,17 @@ pub fn counts_of(resident: TestClient, id: Str) -> (Int, Int) {
 // Returns what's recorded of the resident's own showings and vote, as JSON.
 pub fn own_view(resident: TestClient, id: Str) -> Text {
   resident.get("/posts/{id}/reception").json_at("you")
+}
+
+// Returns `waiting`, `heard` or `lapsed`.
+pub fn hearing_status(resident: TestClient, id: Str) -> Text {
+  resident.get("/posts/{id}/reception").text_at("hearing")
+}
+
+// Moves the clock to the start of the second in which the post is this old.
+pub fn move_to_age(author: TestClient, id: Str, age_seconds: Int) {
+  posted = time.parse(open_post(author, id).text_at("posted")) else panic("it's a time")
+  move_clock(Moment.from_seconds(posted.seconds() + age_seconds) - Moment.from_ms(checkpoint().at))
 }
 
 pub fn is_refused(reply: Reply, status: Int, code: Str) -> Bool {

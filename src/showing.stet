@@ -7,6 +7,7 @@ import ./languages { Language, Languages }
 import ./ranking
 import ./state { database, Post, State }
 import ./views { Showing }
+import ./waiting
 
 pub fn add_routes(edit router: http.Router<Text>) {
   router.write("POST /show/posts/:id", show_post)
@@ -181,14 +182,16 @@ fn show_post(caller: SignedIn<Text>, request: Request, id: Text, asked: Asked) -
 }
 
 pub data OwnView is Json { cy: Showing, en: Showing, voted: Bool }
-pub data ReceptionReply is Json { reception: Reception, you: OwnView }
+pub data ReceptionReply is Json { reception: Reception, you: OwnView, hearing: waiting.Status }
 
 // This has none of the post's text, so it isn't a showing.
 pub fn reception_for(state: State, resident_id: Str, id: Str, now: Moment) -> ReceptionReply {
   view = state.view(resident_id, id)
+  post = state.post(id)
   ReceptionReply {
-    reception: Reception.of(state.post(id), now),
+    reception: Reception.of(post, now),
     you: OwnView { cy: view.cy, en: view.en, voted: view.has_voted },
+    hearing: waiting.status(post.counts, ranking.age_seconds(post.posted, now)),
   }
 }
 

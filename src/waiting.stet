@@ -1,0 +1,17 @@
+// Whether a post is still waiting for its first readers. That goes by its present counts and its
+// age, so nothing is saved about it, and a post that loses readers may wait again.
+import json { Json }
+import ./ranking { Counts }
+
+const enough_readers = 20
+const longest_wait_seconds = 604_800  // seven days
+
+pub type Status = waiting | heard | lapsed
+pub Status is Json
+
+pub fn is_heard(counts: Counts) -> Bool { counts.readers >= enough_readers }
+
+pub fn status(counts: Counts, age_seconds: Int) -> Status {
+  if is_heard(counts) { return :heard }
+  if age_seconds < longest_wait_seconds { :waiting } else { :lapsed }
+}
