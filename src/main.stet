@@ -12,6 +12,7 @@ import server/members
 import server/saved_state
 import ./accounts
 import ./correcting
+import ./hearing
 import ./posting
 import ./privacy
 import ./showing
@@ -30,6 +31,7 @@ fn add_routes(edit router: http.Router<Text>) {
   showing.add_routes(edit router)
   voting.add_routes(edit router)
   lists.add_routes(edit router)
+  hearing.add_routes(edit router)
   reading.add_routes(edit router)
   roles.add_routes(edit router)
   translating.add_routes(edit router)

@@ -134,7 +134,7 @@ fn leaders_in(state: State, from: Cursor, language: Language, count: Size) -> Li
 
   end = index_end(language, from.last_sent(language))
   proof the_walk_starts_at_the_cursor(state, from, language)
-  locked_out: Count = state.residents.count_by(it => it.cannot_read, language.name)
+  locked_out = state.locked_out(language)
   best_liked(state, language, end, count).map(id => {
     post = state.posts.get(id) else panic("the index has just found it")
     Candidate { id, language, posted: post.posted, approval: post.counts.approval(), locked_out }

@@ -5,9 +5,10 @@ import unicode
 import server/saved_state { Tx }
 import server/store
 import ./languages { Language, Languages }
-import ./ranking { Counts }
+import ./ranking { Count, Counts }
 import ./roles
 import ./views { View }
+import ./waiting
 
 pub data Resident { name: Text, reads: Languages }
 
@@ -54,8 +55,9 @@ pub const front_page = ""
 
 pub data PostIndexes {
   author: store.Index<Text>,
-  rank: store.Index<(Text, Int, Text)>,                  // by parent, sort key and id
+  rank: store.Index<(Text, Int, Text)>,  // by parent, sort key and id
   untranslated: store.Index<(Text, Int, Moment, Text)>,  // by language, approval, time and id
+  unheard: store.Index<(Text, Int)>,  // by parent and the second that it was posted in
 }
 
 pub PostIndexes is store.Indexes<Text, Post> {
@@ -64,6 +66,10 @@ pub PostIndexes is store.Indexes<Text, Post> {
     @rank.add((post.parent else front_page, ranking.sort_key(post.counts, post.posted), id))
     if not post.is_translated {
       @untranslated.add((post.language.name, post.counts.approval(), post.posted, id))
+    }
+
+    if not waiting.is_heard(post.counts) {
+      @unheard.add((post.parent else front_page, post.posted.seconds()))
     }
   }
 }
@@ -292,6 +298,11 @@ pub fn State.can_read(self, resident_id: Str, language: Language) -> Bool {
 
 pub fn State.is_bilingual(self, resident_id: Str) -> Bool {
   @can_read(resident_id, :cy) and @can_read(resident_id, :en)
+}
+
+// The number of residents who don't read this language.
+pub fn State.locked_out(self, language: Language) -> Count {
+  @residents.count_by(it => it.cannot_read, language.name)
 }
 
 pub fn State.readable_showings(self, resident_id: Str, language: Language) -> Int {

@@ -11,6 +11,9 @@ pub Status is Json
 
 pub fn is_heard(counts: Counts) -> Bool { counts.readers >= enough_readers }
 
+// The first second of the server's clock whose posts haven't lapsed.
+pub fn earliest_second(now: Moment) -> Int { now.seconds() - longest_wait_seconds + 1 }
+
 pub fn status(counts: Counts, age_seconds: Int) -> Status {
   if is_heard(counts) { return :heard }
   if age_seconds < longest_wait_seconds { :waiting } else { :lapsed }

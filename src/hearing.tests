@@ -1,0 +1,183 @@
+import tasks
+import server/scenarios { Reply, TestClient, anonymous }
+import ./helpers {
+  appoint_translator, correct_post, counts_of, each_text, hearing_status, is_refused, move_to_age,
+  open_post, own_view, put_translation, sign_in, sign_up, sign_up_author, state_languages, vote_for,
+  with_server, write_post, write_reply,
+}
+
+with scenarios
+
+data Forum {
+  sian: TestClient,
+  huw: TestClient,
+  bob: TestClient,
+  eve: TestClient,
+  mair: TestClient,
+  tom: TestClient,
+}
+
+fn forum() -> Forum {
+  Forum {
+    sian: sign_up_author(),
+    huw: sign_up("huw", [:cy, :en]),
+    bob: sign_up("bob", [:en]),
+    eve: sign_up("eve", [:en]),
+    mair: sign_up("mair", [:cy]),
+    tom: appoint_translator("tom"),
+  }
+}
+
+fn ask(resident: TestClient, query: Str = "") -> Reply {
+  resident.post("/show/hearing?{query}", "")
+}
+
+fn texts(reply: Reply) -> List<Text> { each_text(reply, "posts", "text") }
+
+test "a hearing leads with the post that most residents can't read, and makes its readers" {
+  with_server(() => {
+    Forum { sian, huw, bob, eve, mair, .. } = forum()
+    (a, b, c) = (write_post(bob, :en, "A"), write_post(eve, :en, "B"), write_post(sian, :cy, "C"))
+
+    first = ask(huw)
+    expect texts(first) == ["C", "A", "B"]
+    for i, id in [c, a, b] {
+      expect first.int_at("posts.{i}.reception.readers") == 0
+      expect first.json_at("posts.{i}.can_read") == "true" and counts_of(huw, id) == (1, 0)
+    }
+
+    expect ask(huw).body == `{"posts":[]}`
+    expect texts(ask(mair)) == ["C"]
+    expect texts(ask(bob)) == ["B"] and vote_for(bob, b).status() == 204
+    expect own_view(bob, c) == `{"cy":"unseen","en":"unseen","voted":false}`
+  })
+}
+
+test "a translated post locks nobody out, and fewer readers come first" {
+  with_server(() => {
+    Forum { sian, huw, bob, eve, tom, .. } = forum()
+    (a, _, c) = (write_post(bob, :en, "A"), write_post(eve, :en, "B"), write_post(sian, :cy, "C"))
+    _ = open_post(eve, a)
+    _ = put_translation(tom, c, :en, "C in English")
+
+    expect texts(ask(huw, "limit=2")) == ["B", "A"]
+    expect texts(ask(huw)) == ["C"]
+    expect texts(ask(bob, "language=cy")) == ["B", "C in English"]
+  })
+}
+
+fn standing_of(resident: TestClient, id: Str) -> (Int, Text) {
+  (counts_of(resident, id).0, hearing_status(resident, id))
+}
+
+test "of ten residents who ask at once, one becomes a post's twentieth reader" {
+  set_time_limit(120s)
+  with_server(() => {
+    id = write_post(sign_up_author(), :en, "A")
+    readers = List.filled_by(19, i => sign_up("reader{i}", [:en]))
+    askers = List.filled_by(10, i => sign_up("asker{i}", [:en]))
+    for reader in readers { _ = open_post(reader, id) }
+    expect standing_of(readers[0], id) == (19, "waiting")
+
+    sizes = simulate(only: [], () => tasks.map(askers, asker => texts(ask(asker)).size))
+    expect sizes.sum() == 1 and standing_of(readers[0], id) == (20, "heard")
+
+    state_languages(readers[0], [:cy])
+    expect standing_of(readers[0], id) == (19, "waiting")
+    others = List.filled_by(10, i => i).filter(i => sizes[i] == 0)
+    expect texts(ask(askers[others[0]])) == ["A"]
+    _ = askers[others[1]].post("/show/front-page", "")
+    expect standing_of(readers[0], id) == (21, "heard")
+  })
+}
+
+test "a hearing follows a post's correction and its translation" {
+  with_server(() => {
+    Forum { sian, bob, mair, tom, .. } = forum()
+    id = write_post(sian, :en, "Bore da")
+    expect texts(ask(bob)) == ["Bore da"] and texts(ask(mair)) == []
+
+    expect correct_post(tom, id, :cy).status() == 204 and counts_of(tom, id) == (0, 0)
+    expect texts(ask(mair)) == ["Bore da"] and texts(ask(bob)) == []
+
+    _ = put_translation(tom, id, :en, "Good morning")
+    expect texts(ask(bob)) == ["Good morning"] and counts_of(tom, id) == (2, 0)
+  })
+}
+
+test "a post is offered until it's seven days old, and then stays in the lists and the queue" {
+  with_server(() => {
+    Forum { huw, bob, eve, mair, tom, .. } = forum()
+    id = write_post(bob, :en, "A")
+    move_to_age(bob, id, 604_799)
+    last = ask(eve)
+    expect texts(last) == ["A"] and last.int_at("posts.0.reception.age_seconds") == 604_799
+
+    move_to_age(bob, id, 604_800)
+    expect texts(ask(huw)) == [] and hearing_status(huw, id) == "lapsed"
+    listed = huw.post("/show/front-page", "")
+    expect texts(listed) == ["A"] and listed.int_at("posts.0.reception.age_seconds") == 604_800
+    expect each_text(tom.get("/translation-queue"), "entries", "post.id") == [id]
+    expect put_translation(tom, id, :cy, "A yn Gymraeg").status() == 204
+    expect texts(ask(mair)) == []
+  })
+}
+
+test "a post's hearing offers its direct replies, and the front page's offers none" {
+  with_server(() => {
+    Forum { sian, huw, bob, eve, .. } = forum()
+    a = write_post(bob, :en, "A")
+    s = write_reply(sian, write_reply(eve, a, :en, "R"), :en, "S")
+    expect texts(ask(huw)) == ["A"]
+    expect texts(huw.post("/show/posts/{a}/hearing", "")) == ["R"]
+    expect texts(huw.post("/show/posts/{s}/hearing", "")) == []
+  })
+}
+
+test "a hearing is refused as a list is" {
+  with_server(() => {
+    (bob, council) = (sign_up("bob", [:en]), sign_in("council"))
+    id = write_post(bob, :en, "A")
+    for caller in [bob, council] {
+      expect caller.post("/show/posts/missing/hearing", "").status() == 404
+    }
+
+    for path in ["/show/hearing", "/show/posts/{id}/hearing"] {
+      for limit in ["0", "21", "x"] { expect bob.post("{path}?limit={limit}", "").status() == 400 }
+      expect bob.post("{path}?language=fr&from=x", "").status() == 200
+      expect anonymous().post(path, "").status() == 401
+      expect is_refused(council.post(path, ""), 409, "no_languages")
+    }
+  })
+}
+
+test "a hearing has five posts unless it's asked for up to twenty" {
+  with_server(() => {
+    for i in 0..26 { _ = write_post(sign_up("author{i}", [:en]), :en, "{i}") }
+    huw = sign_up("huw", [:cy, :en])
+    expect texts(ask(huw)) == List.filled_by(5, i => "{i}")
+    expect texts(ask(huw, "limit=20")) == List.filled_by(20, i => "{i + 5}")
+  })
+}
+
+test "hearings give one author's posts in turn, and don't disturb a list that's being paged" {
+  with_server(() => {
+    Forum { huw, bob, .. } = forum()
+    ids = List.filled_by(7, i => write_post(bob, :en, "{i + 1}"))
+    var page = huw.post("/show/front-page?limit=1", "")
+    expect texts(page) == ["7"]
+    for n in 1..=5 {
+      expect texts(ask(huw.with_header("idempotency-key", "k{n}"))) == ["{n}"]
+    }
+
+    expect texts(ask(huw.with_header("idempotency-key", "k5"))) == ["5"]
+    expect counts_of(huw, ids[5]) == (0, 0)
+
+    for n in reverse 1..7 {
+      page = huw.post("/show/front-page?limit=1&from={page.text_at("next")}", "")
+      expect texts(page) == ["{n}"]
+    }
+
+    expect page.json_at("next") == "null"
+  })
+}
