@@ -1,9 +1,9 @@
 import tasks
-import server/scenarios { Reply, TestClient, anonymous }
+import server/scenarios { Reply, TestClient, anonymous, wait }
 import ./helpers {
   appoint_translator, correct_post, counts_of, each_text, hearing_status, is_refused, move_to_age,
-  open_post, own_view, put_translation, sign_in, sign_up, sign_up_author, state_languages, vote_for,
-  with_server, write_post, write_reply,
+  open_post, own_view, put_translation, read_and_vote, sign_in, sign_up, sign_up_author,
+  state_languages, vote_for, with_server, write_post, write_reply,
 }
 
 with scenarios
@@ -179,5 +179,53 @@ test "hearings give one author's posts in turn, and don't disturb a list that's 
     }
 
     expect page.json_at("next") == "null"
+  })
+}
+
+test "posts that hearings lower are neither repeated nor left out by a list that's being paged" {
+  with_server(() => {
+    Forum { huw, bob, eve, tom, .. } = forum()
+    for text in ["A", "B", "C"] { read_and_vote(eve, write_post(bob, :en, text)) }
+    first = huw.post("/show/front-page?limit=1", "")
+    expect texts(first) == ["C"]
+
+    // Five is more than the visits that a post remembers.
+    for resident in [huw, tom] {
+      for _ in 0..5 { _ = ask(resident) }
+    }
+
+    expect texts(huw.post("/show/front-page?from={first.text_at("next")}", "")) == ["B", "A"]
+  })
+}
+
+test "a resident's hearings that race give each post once" {
+  with_server(() => {
+    (bob, eve) = (sign_up("bob", [:en]), sign_up("eve", [:en]))
+    for text in ["A", "B"] { _ = write_post(bob, :en, text) }
+    answers = simulate(only: [], () => tasks.map_index(3, _ => texts(ask(eve))))
+    expect answers.map(it => it.join("")).sorted() == ["", "A", "B"]
+  })
+}
+
+test "whatever fails, a hearing that's asked for again under its key is only recorded once" {
+  set_time_limit(120s)
+  with_server(() => {
+    (bob, eve) = (sign_up("bob", [:en]), sign_up("eve", [:en]).with_header("idempotency-key", "k"))
+    (a, b) = (write_post(bob, :en, "A"), write_post(bob, :en, "B"))
+    reply = simulate(() => ask(eve))
+
+    wait(10s)  // If the connection broke, the server may still be at work.
+    if reply.end is :status(200) { expect counts_of(bob, a) == (1, 0) }
+    expect texts(ask(eve)) == ["A"]
+    expect counts_of(bob, a) == (1, 0) and counts_of(bob, b) == (0, 0)
+  })
+}
+
+test "an empty hearing is still empty when it's asked for again under its key" {
+  with_server(() => {
+    eve = sign_up("eve", [:en])
+    expect texts(ask(eve.with_header("idempotency-key", "k"))) == []
+    _ = write_post(sign_up_author(), :en, "A")
+    expect texts(ask(eve.with_header("idempotency-key", "k"))) == [] and texts(ask(eve)) == ["A"]
   })
 }

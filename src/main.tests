@@ -15,6 +15,7 @@ fn set_up_resident(name: Str) -> Customer {
   _ = vote_for(resident, liked)
   _ = helpers.put_translation(translator, id, :en, "Good morning from {name}")
   reply = helpers.write_reply(resident, id, :cy, "Hello from {name}")
+  for path in ["/show/hearing", "/show/posts/{id}/hearing"] { _ = translator.post(path, "") }
   _ = open_post(translator, reply)
   _ = helpers.correct_post(translator, reply, :en)
   _ = translator.get("/translation-queue?from=_")

@@ -3,8 +3,8 @@
 import json
 import server/scenarios { Reply, TestClient, kill, move_clock, start }
 import ./helpers {
-  appoint_translator, correct_post, own_view, counts_of, each_text, is_refused, put_translation,
-  sign_up, state_languages, vote_for, with_server, write_post, write_reply,
+  appoint_translator, correct_post, own_view, counts_of, each_text, hearing_status, is_refused,
+  put_translation, sign_up, state_languages, vote_for, with_server, write_post, write_reply,
 }
 import ./languages { Language }
 
@@ -21,6 +21,7 @@ type Action =
   | open(Who, Which, Language?)
   | browse(Who, Which?, Limit)  // the front page, or a post's replies
   | turn_page(Which, Limit)     // from any `next` that has been sent, counted back from the latest
+  | hear(Who, Which?, Limit)    // a hearing of threads, or of a post's replies
   | vote(Who, Which)
   | read_and_vote(Who, Which)
   | withdraw(Who, Which)
@@ -187,6 +188,34 @@ fn Model.browse(edit self, who: Who, parent: Int?, limit: Int) {
   @read_page(Bookmark { who, parent, visit: @visits }, limit)
 }
 
+// Three residents can't make a post heard, so it waits until it lapses.
+fn Model.is_waiting(self, post: Int) -> Bool { @day - @posts[post].day < 7 }
+
+fn Model.can_be_offered(self, who: Who, post: Int) -> Bool {
+  ModelPost { author, language, is_translated, .. } = @posts[post]
+  @is_waiting(post)
+    and (is_translated or @reads[who].has(language))
+    and author != who
+    and not @is_reader(who, post)
+}
+
+fn Model.hear(edit self, who: Who, parent: Int?, limit: Int) {
+  in_order = @indexes()
+    .filter(i => @posts[i].parent == parent and @can_be_offered(who, i))
+    .sorted_by(i => (if @posts[i].is_translated { 0 } else { -@locked_out(i) }, @counts(i).0, i))
+  firsts =
+    in_order.filter(i => in_order.first_where(it => @posts[it].author == @posts[i].author) == i)
+  expected = firsts.first_items(limit)
+
+  path = if parent is some(post) { "posts/{@posts[post].id}/hearing" } else { "hearing" }
+  reply = @clients[who].post("/show/{path}?limit={limit}", "")
+  expect each_text(reply, "posts", "id") == expected.map(i => copy @posts[i].id)
+  for place, post in expected {
+    expect reply.int_at("posts.{place}.reception.readers") == @counts(post).0
+    expect reply.text_at("posts.{place}.language") == @show(who, post, none).name
+  }
+}
+
 fn Model.vote(edit self, who: Who, post: Int) {
   reply = vote_for(@clients[who], @posts[post].id)
   if @posts[post].author == who {
@@ -293,6 +322,7 @@ fn Model.act(edit self, action: Action) {
     :turn_page(which, limit) => if not @bookmarks.is_empty() {
       @read_page(copy @bookmarks[which % @bookmarks.size], limit)
     }
+    :hear(who, under, limit) => @hear(who, under.map(which => which % count), limit)
     :vote(who, which) => @vote(who, which % count)
     :read_and_vote(who, which) => {
       @open(who, which % count, none)
@@ -367,7 +397,11 @@ fn Model.compare_queue(self, limit: Int) {
 }
 
 fn Model.compare(self) {
-  for i, post in @posts { expect counts_of(@translator, post.id) == @counts(i) }
+  for i, post in @posts {
+    expect counts_of(@translator, post.id) == @counts(i)
+    expect hearing_status(@translator, post.id) == if @is_waiting(i) { "waiting" } else { "lapsed" }
+  }
+
   for limit in [1, 2, 100] { @compare_queue(limit) }
 }
 
@@ -408,6 +442,7 @@ fn check_against_model(opening: List<Action>, actions: Actions) {
     }
 
     if model.pass is not none { _ = model.read_queue(100) }
+    for who in 0..=2 { model.hear(who, none, 2) }
     for bookmark in copy model.bookmarks { model.read_page(bookmark, 100) }
     model.browse(2, none, 100)
     model.compare()
@@ -447,5 +482,23 @@ test "the server agrees with the model where everyone has been shown posts that 
   var opening: List<Action> = [:write(:en, none), :write(:en, 2), :write(:cy, 1)]
   for who in 0..=2 { opening.push(:browse(who, none, 3)) }
   opening.append([:vote(1, 1), :vote(2, 2), :work_on_queue(1, 0), :correct(1, :cy)])
+  check_against_model(opening, actions)
+}
+
+// A hearing only has a choice to make among several posts by each author.
+test "the server agrees with the model where many posts are waiting, and some are about to lapse" (
+  actions: Actions,
+) {
+  set_time_limit(120s)
+  var opening: List<Action> = [:write(:cy, none), :write(:en, 1), :write(:cy, 0)]
+  for _ in 0..6 { opening.push(:next_day) }
+  opening.append([
+    :write(:en, none),
+    :write(:cy, 1),
+    :write(:en, 0),
+    :write(:cy, 2),
+    :write(:cy, none),
+  ])
+  opening.append([:reply(0, :en, 2), :reply(0, :cy, 2), :reply(0, :en, none), :translate(4)])
   check_against_model(opening, actions)
 }

@@ -53,6 +53,18 @@ test "nobody else can tell which of two residents read the front page" {
   })
 }
 
+test "nobody else can tell which of two residents was given a hearing" {
+  two_worlds.run(with_server, worlds => {
+    Forum { bo, cai, outsiders, .. } = forum()
+    _ = worlds.secretly_either(
+      bo,
+      outsiders,
+      () => bo.post("/show/hearing", ""),
+      () => cai.post("/show/hearing", ""),
+    )
+  })
+}
+
 test "nobody else can tell which version a resident read" {
   two_worlds.run(with_server, worlds => {
     Forum { bo, outsiders, thread, .. } = forum()
@@ -114,6 +126,7 @@ test "the log doesn't say which post a resident read or voted for" {
     since = checkpoint()
     next = bo.post("/show/front-page?limit=1", "").text_at("next")
     expect bo.post("/show/front-page?from={next}", "").status() == 200
+    expect bo.post("/show/posts/{thread}/hearing", "").int_at("posts.size") == 1
     expect bo.post("/show/posts/{thread}/replies", "").status() == 200
     read_and_vote(bo, thread)
     expect bo.delete("/posts/{thread}/vote").status() == 204
