@@ -1,3 +1,4 @@
+// test/run.stet has the case of an author with 10,000 threads waiting.
 import tasks
 import server/scenarios { Reply, TestClient, anonymous, wait }
 import ./helpers {

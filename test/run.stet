@@ -12,16 +12,18 @@ import web
 const most_posts = 10_000
 const deepest_reply = 100
 const largest_page = 100
+const largest_hearing = 20
 const password = "a long password"
 
-// Starts the server, and waits until it says that it's ready.
-fn start() -> exec.Child {
+// Starts the server on the data in this folder, and waits until it says that it's ready.
+fn start(folder: Setting) -> exec.Child {
   program = settings.program("PROGRAM") else panic("PROGRAM isn't set")
   options = exec.Start {
     output: :pipe,
     error: :inherit,
     overrides: exec.any_environment(),
     settings: [
+      exec.EnvVar { name: "DATA", value: folder },
       exec.EnvVar { name: "ADMIN_NAME", value: "council" },
       exec.EnvVar { name: "ADMIN_PASSWORD", value: password },
     ],
@@ -53,8 +55,7 @@ fn credentials(name: Str) -> json.Writer {
   json.object().put("name", name).put("password", password)
 }
 
-fn join(name: Str) -> web.Client {
-  reads: List<Text> = ["cy", "en"]
+fn join(name: Str, reads: List<Text> = ["cy", "en"]) -> web.Client {
   sign_in("/join", credentials(name).put("reads", reads).finish())
 }
 
@@ -123,8 +124,8 @@ fn read_queue(translator: web.Client) -> List<Text> {
   }
 }
 
-fn main() {
-  var server = start()
+fn check_lists_and_queue() {
+  var server = start("lists")
   (ann, tom, sian) = (join("ann"), join("tom"), join("sian"))
   _ = call(sign_in("/login", credentials("council").finish()), "PUT", "/translators/tom")
   write_most_posts(sian)
@@ -153,7 +154,7 @@ fn main() {
   _ = call(ann, "PUT", "/me/languages", `{"reads":["en"]}`)
 
   _ = exec.stop(server, :kill, 0s)
-  server = start()
+  server = start("lists")
   for id in ids {
     check(readers_of(ann, id) == 1, "only Tom still counts as a reader")
   }
@@ -164,4 +165,58 @@ fn main() {
   // On Windows, :term is a kill.
   stopped = exec.stop(server, :term, 10s)
   check(stopped is :exited(0) or Process.system() is :windows, "the server stops cleanly")
+}
+
+fn write_thread(author: web.Client, text: Str) {
+  _ = call(author, "POST", "/posts", json.object().put("language", "en").put("text", text).finish())
+}
+
+// Returns the texts in a hearing of threads.
+fn hear(resident: web.Client) -> List<Text> {
+  asked = Clock.monotonic()
+  reply = call(resident, "POST", "/show/hearing")
+  check(Clock.monotonic() - asked < 1s, "a hearing takes under a second")
+  reply.at("posts").items().map(post => post.at("text").text())
+}
+
+fn check_flooded_hearing() {
+  var server = start("flood")
+  (sian, huw, bob, eve) = (join("sian"), join("huw"), join("bob", ["en"]), join("eve", ["en"]))
+
+  // Only the order of Bob's first few matters, so the rest can share syncs of the disk.
+  in_turn = 4
+  for n in 1..=in_turn { write_thread(bob, "Bob {n}") }
+  _ = tasks.map_index(most_posts - in_turn, max_tasks: 50, _ => write_thread(bob, "Bob again"))
+  write_thread(eve, "Eve")
+
+  check(hear(huw) == ["Bob 1", "Eve"], "Bob's threads take one place")
+  check(hear(huw) == ["Bob 2"], "asking again gives his next")
+  _ = exec.stop(server, :kill, 0s)
+  server = start("flood")
+  check(hear(huw) == ["Bob 3"], "hearings go on after a restart")
+  check(hear(sian) == ["Bob 4", "Eve"], "his first thread with no readers comes first")
+  _ = exec.stop(server, :kill, 0s)
+}
+
+fn check_largest_hearing() {
+  server = start("largest")
+  tom = join("tom")
+  _ = call(sign_in("/login", credentials("council").finish()), "PUT", "/translators/tom")
+  thread = call(tom, "POST", "/posts", longest_body("cy", 4_000)).at("id").text()
+  for i in 0..largest_hearing {
+    reply = call(join("author{i}"), "POST", "/posts/{thread}/replies", longest_body("cy", 4_000))
+    _ = call(tom, "PUT", "/posts/{reply.at("id").text()}/translation", longest_body("en", 8_000))
+  }
+
+  hearing =
+    call(join("bob", ["en"]), "POST", "/show/posts/{thread}/hearing?limit={largest_hearing}")
+  sizes = hearing.at("posts").items().map(post => post.at("text").text().char_count())
+  check(sizes == List.filled(largest_hearing, 8_000), "it has every translation in full")
+  _ = exec.stop(server, :kill, 0s)
+}
+
+fn main() {
+  check_lists_and_queue()
+  check_flooded_hearing()
+  check_largest_hearing()
 }
