@@ -3,8 +3,11 @@
 import json { Json }
 import server/http { Request, Response, SignedIn }
 import server/verbs { Verbs }
+import ./queue
+import ./ranking { Count }
+import ./ranks
 import ./showing { ShownPost }
-import ./state { database, front_page, State }
+import ./state { database, front_page, Post, State }
 import ./waiting
 
 pub fn add_routes(edit router: http.Router<Text>) {
@@ -12,35 +15,111 @@ pub fn add_routes(edit router: http.Router<Text>) {
   router.write("POST /show/posts/:id/hearing", offer_replies)
 }
 
-// `locked_out` is the number of residents who can read no version of the post.
-data Candidate { id: Text, locked_out: Int, readers: Int, posted: Moment }
+spec fn is_waiting_in(state: State, parent: Str, now: Moment, id: Str) -> Bool {
+  ranks.is_in_list(state, parent, id)
+    and state.posts.row(id) is some(post)
+    and post.counts.readers < 20
+    and now.seconds() - post.posted.seconds() < 604_800
+}
 
-// A hearing is in ascending order of this, and then of id.
+// The index has no heard posts, and the walk starts after the lapsed ones, so neither takes any
+// time.
+fn waiting_in(state: State, parent: Text, now: Moment) -> List<(Text, Post)> {
+  claim every (id, post) in result {
+    is_waiting_in(state, parent, now, id) and state.posts.row(id) == post
+  }
+
+  claim every id: Text {
+    if is_waiting_in(state, parent, now, id) { result.any(it => it.0 == id) }
+  }
+
+  state.posts
+    .all_by(it => it.unheard)
+    .under(parent)
+    .from((parent, waiting.earliest_second(now)))
+    .to_list()
+}
+
+// Whether the post is waiting in this list, and the resident can read it, didn't write it and isn't
+// one of its readers.
+spec fn can_be_offered(state: State, resident_id: Str, parent: Str, now: Moment, id: Str) -> Bool {
+  is_waiting_in(state, parent, now, id)
+    and state.posts.row(id) is some(post)
+    and (post.is_translated or state.can_read(resident_id, post.language))
+    and post.author != resident_id
+    and not (state.views.row((resident_id, id)) is some(view)
+      and (view.cy is :readable or view.en is :readable or view.has_voted))
+}
+
+// A hearing is in ascending order of this. Claims say nothing of posts that tie on all three.
+spec fn turn_of(state: State, id: Str) -> (Int, Int, Moment) {
+  post = state.posts.row(id) else return (0, 0, Moment.epoch())
+  locked_out = if post.is_translated { 0 } else { queue.non_readers(state, post.language).size() }
+  (-locked_out, post.counts.readers, post.posted)
+}
+
+spec fn author_of(state: State, id: Str) -> Text? { state.posts.row(id)?.author }
+
+// `locked_out` is the number of residents who can read no version of the post.
+data Candidate { id: Text, locked_out: Count, readers: Count, posted: Moment }
+
 fn Candidate.turn(self) -> (Int, Int, Moment) { (-@locked_out, @readers, @posted) }
 
-// Returns each author's first post that the resident can be offered. The index has no heard posts,
-// and the walk starts after the lapsed ones, so only those that are waiting take any time.
+// Whether each is its author's, can be offered, and has its true figures.
+spec fn are_offers(
+  state: State,
+  resident_id: Str,
+  parent: Str,
+  now: Moment,
+  firsts: Map<Text, Candidate>,
+) -> Bool {
+  every author, first in firsts {
+    can_be_offered(state, resident_id, parent, now, first.id)
+      and author_of(state, first.id) == author
+      and first.turn() == turn_of(state, first.id)
+  }
+}
+
+// Whether the post's author has one in `firsts` that doesn't come after it.
+spec fn is_covered(state: State, firsts: Map<Text, Candidate>, id: Str) -> Bool {
+  author_of(state, id) is some(author)
+    and firsts.get(author) is some(first)
+    and first.turn() <= turn_of(state, id)
+}
+
+// Returns each author's first post that the resident can be offered.
 fn first_by_author(
   state: State,
   resident_id: Str,
   parent: Text,
   now: Moment,
 ) -> Map<Text, Candidate> {
+  claim succeeds == (state.residents.row(resident_id) is not none)
+  claim if succeeds { are_offers(state, resident_id, parent, now, result) }
+  claim if succeeds {
+    every id: Text {
+      if can_be_offered(state, resident_id, parent, now, id) { is_covered(state, result, id) }
+    }
+  }
+
   reads = state.resident(resident_id).reads
   (without_welsh, without_english) = (state.locked_out(:cy), state.locked_out(:en))
   var firsts = Map<Text, Candidate>()
-  unheard = state.posts.all_by(it => it.unheard).under(parent)
-  for row in unheard.from((parent, waiting.earliest_second(now))) {
-    (id, post) = (row.key(), row.value())
-    if post.author == resident_id or not reads.any(it => post.has_version(it)) { continue }
-    locked_out = if post.is_translated {
-      0
-    } else if post.language is :cy {
-      without_welsh
-    } else {
-      without_english
+  posts = waiting_in(state, parent, now)
+  for done, (id, post) in posts {
+    invariant are_offers(state, resident_id, parent, now, firsts)
+    invariant every i in 0..done {
+      if can_be_offered(state, resident_id, parent, now, posts[i].0) {
+        is_covered(state, firsts, posts[i].0)
+      }
     }
 
+    if post.author == resident_id or not (post.is_translated or reads.has(post.language)) {
+      continue
+    }
+
+    non_readers = if post.language is :cy { without_welsh } else { without_english }
+    locked_out = if post.is_translated { 0 } else { non_readers }
     candidate = Candidate { id, locked_out, readers: post.counts.readers, posted: post.posted }
     if firsts.get(post.author) is some(first) and first.turn() <= candidate.turn() { continue }
     if not state.view(resident_id, id).is_reader() { firsts[post.author] = candidate }
@@ -49,17 +128,84 @@ fn first_by_author(
   firsts
 }
 
+// Whether the posts are in order, and each has a different author.
+spec fn take_turns(state: State, ids: [Text]) -> Bool {
+  every j in 0..ids.size {
+    every i in 0..j {
+      turn_of(state, ids[i]) <= turn_of(state, ids[j])
+        and author_of(state, ids[i]) != author_of(state, ids[j])
+    }
+  }
+}
+
+// Whether `ids` has this post or an earlier one by its author, or else is full of earlier ones.
+spec fn is_fair_to(state: State, ids: [Text], limit: Int, other: Str) -> Bool {
+  (any id in ids {
+    author_of(state, id) == author_of(state, other) and turn_of(state, id) <= turn_of(state, other)
+  }) or (ids.size == limit and every id in ids { turn_of(state, id) <= turn_of(state, other) })
+}
+
 type Limit = Int where 1 <= it <= 20
-data Wanted is http.Query { limit: Limit = 5 }
+
+// Returns the ids of the posts to offer.
+fn choose(state: State, resident_id: Str, parent: Text, limit: Limit, now: Moment) -> List<Text> {
+  claim succeeds == (state.residents.row(resident_id) is not none)
+  claim if succeeds { result.size <= limit and take_turns(state, result) }
+  claim if succeeds {
+    every id in result { can_be_offered(state, resident_id, parent, now, id) }
+  }
+
+  claim if succeeds {
+    every other: Text {
+      if can_be_offered(state, resident_id, parent, now, other) {
+        is_fair_to(state, result, limit, other)
+      }
+    }
+  }
+
+  var candidates = first_by_author(state, resident_id, parent, now).values()
+  candidates.sort_by(it => (it.turn(), it.id[..]))
+  candidates.first_items(limit).map(it => copy it.id)
+}
+
 data Hearing is Json { posts: List<ShownPost> }
 
 // Choosing and showing are one change, so no other request can add a reader in between.
 fn hold(edit state: State, resident_id: Str, parent: Text, limit: Limit, now: Moment) -> Hearing {
-  var candidates = first_by_author(state, resident_id, parent, now).values()
-  candidates.sort_by(it => (it.turn(), it.id[..]))
-  ids = candidates.first_items(limit).map(it => copy it.id)
+  claim if succeeds {
+    result.posts.map(it => it.id) == choose(old state, resident_id, parent, limit, now)
+  }
+
+  // Each is sent in a language that the resident reads, with its figures from before, and recorded.
+  claim if succeeds {
+    every it in result.posts {
+      it.can_read
+        and showing.is_true_to(old state, resident_id, now, it)
+        and showing.is_recorded(state, resident_id, it)
+    }
+  }
+
+  // Nothing is recorded for a post that's passed over.
+  claim if succeeds {
+    every id: Text {
+      result.posts.any(it => it.id == id)
+        or (state.posts.row(id) == (old state).posts.row(id)
+          and state.views.row((resident_id, id)) == (old state).views.row((resident_id, id)))
+    }
+  }
+
+  // No post is taken past 20 readers.
+  claim if succeeds {
+    every it in result.posts {
+      state.posts.row(it.id) is some(post) and post.counts.readers <= 20
+    }
+  }
+
+  ids = choose(state, resident_id, parent, limit, now)
   Hearing { posts: showing.show(edit state, resident_id, ids, none, now) }
 }
+
+data Wanted is http.Query { limit: Limit = 5 }
 
 fn offer_threads(caller: SignedIn<Text>, request: Request, wanted: Wanted) -> Response {
   database.write(request, caller, (state, tx) => {

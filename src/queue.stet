@@ -33,7 +33,7 @@ spec fn is_in_order(queue: [Candidate]) -> Bool {
   }
 }
 
-spec fn non_readers(state: State, language: Language) -> SpecMap<Text, Resident> {
+pub spec fn non_readers(state: State, language: Language) -> SpecMap<Text, Resident> {
   claim every id: Text {
     result.has(id) == (state.residents.row(id) is some(it) and not it.reads.has(language))
   }

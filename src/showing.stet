@@ -90,6 +90,10 @@ pub fn as_shown(
     result.id == id and is_true_to(state, resident_id, now, result)
   }
 
+  claim if succeeds and asked is none and state.posts.row(id) is some(stored) {
+    result.can_read == (stored.is_translated or state.can_read(resident_id, stored.language))
+  }
+
   reads = state.resident(resident_id).reads
   post = state.post(id)
   language = language_to_show(post, reads, asked)
@@ -120,6 +124,12 @@ pub spec fn is_unchanged_if_own(before: State, after: State, resident_id: Str, i
   if before.posts.row(id) is some(post) and post.author == resident_id {
     after.posts.row(id) == post
   }
+}
+
+// The number of a post's readers, apart from this resident.
+spec fn other_readers(state: State, resident_id: Str, id: Str) -> Int? {
+  post = try state.posts.row(id)
+  post.counts.readers - (state.views.row((resident_id, id))?.readers() else 0)
 }
 
 // Returns posts as a resident is to see them, and records that they have. It's the only way that a
@@ -156,6 +166,15 @@ pub fn show(
   // Nor does a showing to the post's author.
   claim every id: Text { is_unchanged_if_own(old state, state, resident_id, id) }
 
+  // The resident is the only reader that a post can gain, and only the ones shown are touched.
+  claim every id: Text {
+    other_readers(state, resident_id, id) == other_readers(old state, resident_id, id)
+  }
+
+  claim every id: Text {
+    ids.has(id) or state.views.row((resident_id, id)) == (old state).views.row((resident_id, id))
+  }
+
   reads = state.resident(resident_id).reads
   shown = ids.map(id => as_shown(state, resident_id, id, asked, now))
   for done, post in shown {
@@ -166,6 +185,13 @@ pub fn show(
     }
 
     invariant every id: Text { is_unchanged_if_own(old state, state, resident_id, id) }
+    invariant every id: Text {
+      other_readers(state, resident_id, id) == other_readers(old state, resident_id, id)
+    }
+
+    invariant every id: Text {
+      ids.has(id) or state.views.row((resident_id, id)) == (old state).views.row((resident_id, id))
+    }
 
     state.edit_view(resident_id, post.id, view => view.after_showing(post.language, reads))
   }

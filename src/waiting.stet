@@ -15,6 +15,9 @@ pub fn is_heard(counts: Counts) -> Bool { counts.readers >= enough_readers }
 pub fn earliest_second(now: Moment) -> Int { now.seconds() - longest_wait_seconds + 1 }
 
 pub fn status(counts: Counts, age_seconds: Int) -> Status {
+  claim (result is :heard) == (counts.readers >= 20)
+  claim (result is :waiting) == (counts.readers < 20 and age_seconds < 604_800)
+
   if is_heard(counts) { return :heard }
   if age_seconds < longest_wait_seconds { :waiting } else { :lapsed }
 }
