@@ -72,7 +72,7 @@ pub fn votes_and_receptions_keep_secrets(
   id: Str,
   now: Moment,
 ) -> ProofOnly<Bool> fails nothing {
-  claim result by { cases vote }
+  claim result
 
   if caller == owner { return proof_only(true) }
   other = with_secret(state, owner, secret)
