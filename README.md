@@ -53,7 +53,9 @@ A language is `cy` or `en`. Every route but `/join`, `/login` and `/healthz` nee
 | `POST /show/front-page` | | Shows the threads, in order of score |
 | `POST /show/posts/:id/replies` | | Shows a post's direct replies, in order of score |
 | `POST /show/posts/:id` | | Shows one post |
-| `GET /posts/:id/reception` | | Returns its counts and score, and what's recorded of your own view and vote |
+| `POST /show/hearing` | | Shows a few threads that are waiting for readers |
+| `POST /show/posts/:id/hearing` | | Shows a few of a post's direct replies that are waiting |
+| `GET /posts/:id/reception` | | Returns its counts and score, its `hearing`, and what's recorded of your own view and vote |
 | `PUT`, `DELETE /posts/:id/vote` | | Approves of someone else's post, or takes that back |
 | `GET /translation-queue` | | For translators: what to translate next, each with its `context` |
 | `PUT /posts/:id/translation` | `language`, `text` | For translators: adds or corrects the other version |
@@ -62,7 +64,8 @@ A language is `cy` or `en`. Every route but `/join`, `/login` and `/healthz` nee
 
 The `/show` routes are POSTs because they record what you were shown, so a client should call them
 only for what it displays. They give you the original if you read it, else the translation, else the
-original with `can_read` false. `?language=cy` asks for that version wherever there is one.
+original with `can_read` false. `?language=cy` asks for that version wherever there is one, except
+in a hearing.
 
 Lists take `?limit=` (1 to 100, or 20 if it's left out), and `?from=` with the last page's `next`. A
 post may have 4,000 characters and a translation 8,000. Replies go 100 deep, and a resident may
@@ -71,6 +74,30 @@ write 10,000 posts.
 Showing a page can lower its posts, so asking for it again may give others, and the later pages
 leave out both lots. A client that may retry should send an `idempotency-key` header, and repeat it.
 It then gets the first reply, or 409 if that ran to megabytes and was too large to keep.
+
+## Hearings
+
+A post needs readers to rise, so a client displays a few little-read posts beside each list:
+
+    call $BOB POST /show/front-page
+    call $BOB POST '/show/hearing?limit=3'  # {"posts":[…]}, each in the form that lists use
+
+    call $BOB POST /show/posts/$ID/replies
+    call $BOB POST /show/posts/$ID/hearing
+
+Ask for the list first and wait for its reply, and the hearing then won't repeat its posts. `limit`
+is 1 to 20, or 5 if it's left out. The answer may be empty. There's no paging, since asking again
+gives the next posts, so send an `idempotency-key` if you may retry. Each post that's sent is a
+showing like any other: display them all, and let the resident vote.
+
+A post's `hearing` is `heard` while it has 20 readers or more. With fewer, it's `waiting` until it's
+seven days old, and then `lapsed`. You're offered the waiting posts that you can read, didn't write
+and aren't a reader of. The post that more residents can't read comes first, then the one with fewer
+readers, and then the earlier. An answer has only the first of each author's.
+
+Heard and lapsed posts cost a hearing no time. It looks at every post that's waiting in its list,
+and other writes wait for it. That took 3 to 10 ms with 10,000 threads waiting, and about 0.4 s with
+a million. With 1,400,000, which takes 140 full accounts in one week, it was refused with 413.
 
 ## Correcting a post's language
 
@@ -141,6 +168,17 @@ Proved of a page of the front page or of replies:
   the right place, that nothing else erases a mark, that a visit is taken to have shown only the
   posts that NOTES.md says, and that a resident's request to be shown posts isn't refused.
 
+Proved of a hearing:
+- It has only posts that are waiting in its list, and that you can read, didn't write and aren't a
+  reader of. They're in the order above, no more than `limit`, and each by a different author.
+- Such a post is only left out if the answer is full of posts that come no later, or has one by its
+  author that comes no later.
+- Each is sent in a language that you read, with its counts from just before, and is recorded. None
+  is taken past 20 readers, and nothing is recorded for a post that's passed over.
+- Only tested: that a resident's request isn't refused, that the original is preferred, that a list
+  being paged isn't disturbed, and the `hearing` in a reception. Posts that tie and were posted at
+  the same moment may come in any order, as far as the proofs go.
+
 Proved of the translators' queue:
 - It has only untranslated posts, with their true `approval`, `locked_out` and `priority`, in the
   order that NOTES.md gives. Cutting it short drops no post that's ahead of one that it keeps.
@@ -155,9 +193,10 @@ Proved of privacy, as long as the totals stay the same:
 - Another resident's views, votes and languages make no difference to a post as it's shown to you,
   to its reception, or to whether your vote or correction is accepted. Their views and votes make
   none to the queue.
-- Only tested: that the same goes for which posts are on a page, for the other routes, and for who
-  reads which language in the queue, and that the log doesn't say which post anyone read. Nothing
-  checks how long a reply takes. In a small forum, the totals themselves may give someone away.
+- Only tested: that the same goes for which posts are on a page or in a hearing, for the other
+  routes, and for who reads which language in the queue, and that the log doesn't say which post
+  anyone read. Nothing checks whether the time that a reply takes gives a secret away. In a small
+  forum, the totals themselves may.
 
 Checked on every write, which is refused if it fails: only a translator translates or corrects a
 language, a correction leaves no showing in the old one, no showing still counts in a language that
@@ -165,5 +204,5 @@ its resident has dropped, and nobody has over 10,000 posts.
 
 Also only tested: the JSON that's sent, who may call each route, and requests that race or meet a
 crash, including between the batches in which a language is dropped. Generated sequences of requests
-are compared with a plain model, which pages through the lists and the queue, and test/run.stet runs
-the built server at its largest sizes.
+are compared with a plain model, which pages through the lists and the queue and asks for hearings,
+and test/run.stet runs the built server at its largest sizes.
