@@ -85,10 +85,10 @@ A post needs readers to rise, so a client displays a few little-read posts besid
     call $BOB POST /show/posts/$ID/replies
     call $BOB POST /show/posts/$ID/hearing
 
-Ask for the list first and wait for its reply, and the hearing then won't repeat its posts. `limit`
-is 1 to 20, or 5 if it's left out. The answer may be empty. There's no paging, since asking again
-gives the next posts, so send an `idempotency-key` if you may retry. Each post that's sent is a
-showing like any other: display them all, and let the resident vote.
+Ask for the list first and wait for its reply, so that the hearing leaves out what the resident could
+read there. `limit` is 1 to 20, or 5 if it's left out. The answer may be empty. There's no paging,
+since asking again gives the next posts, so send an `idempotency-key` if you may retry. Each post
+that's sent is a showing like any other: display them all, and let the resident vote.
 
 A post's `hearing` is `heard` while it has 20 readers or more. With fewer, it's `waiting` until it's
 seven days old, and then `lapsed`. You're offered the waiting posts that you can read, didn't write
