@@ -1,7 +1,12 @@
 # Notes
 
 ## Open questions
-None.
+- **Should rules 11 and 13 cover the top replies in a hearing?** Every `/show` route was to send top
+  replies, but that ticket didn't lift these rules, and a top reply is a showing like any other. So
+  for now they do. In a hearing, `top_reply` is null, and nothing is recorded, if the first reply is
+  heard or lapsed, if the resident can't read it, wrote it or is already its reader, or if its author
+  wrote one of the offered posts or an earlier top reply in the answer. No other reply takes its
+  place. If the rules are only meant for the offered posts, a hearing can send what a list would.
 
 ## Rules that must always hold
 1. Being shown a post in a language that I can't read never counts against it. If its language is
@@ -29,6 +34,9 @@ None.
     first, then the one with fewer readers, and then the earlier.
 13. A hearing has at most one post by each author, and never takes a post past 20 readers.
 14. A hearing never makes a list that's being paged repeat a post or leave one out.
+15. A top reply that I'm sent is the first of that post's replies, and counts just as it would if I
+    had opened that version myself.
+16. Unless I ask for top replies, I'm sent none, and none is recorded as shown to me.
 
 ## Other rules
 The owner has decided these, which SPEC.md left open:
@@ -61,6 +69,8 @@ The owner has decided these, which SPEC.md left open:
 - A translator may correct a post and correct it back, since the council appoints them and can
   dismiss them. That sheds the readers who read only one language and didn't vote, even on the
   translator's own post, and nothing records who did it.
+- Top replies take up none of `limit`, and don't change which posts are sent, their order or `next`.
+  Being sent one isn't a visit to its list. Its version is chosen by the same rule as its post's.
 
 These are the program's own choices:
 - A correction moves the author's own showing in `you` by the same rule, though it never counts.
