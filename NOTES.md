@@ -87,6 +87,8 @@ These are the program's own choices:
   a new place, so it too may be missed or sent again.
 - In a hearing, posts that tie and were posted at the same moment come in the order of their ids.
 - A hearing ignores `?language=` and `?from=` even if a list would refuse their values.
+- `?top_reply=` also takes `1`, `yes` and `on` for true, and `0`, `no` and `off` for false, in either
+  case. An empty value gets 400.
 - Age doesn't lower a post's priority in the queue. Ties go to the post that more residents can't
   read, then to the higher approval, and then to the newer.
 - Reading the queue counts as no showing. Its page ends early after a megabyte of text, but an

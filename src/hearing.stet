@@ -6,8 +6,9 @@ import server/verbs { Verbs }
 import ./queue
 import ./ranking { Count }
 import ./ranks
-import ./showing { ShownPost }
+import ./showing { SentPost }
 import ./state { database, front_page, Post, State }
+import ./top_replies { Pick }
 import ./waiting
 
 pub fn add_routes(edit router: http.Router<Text>) {
@@ -168,27 +169,29 @@ fn choose(state: State, resident_id: Str, parent: Text, limit: Limit, now: Momen
   candidates.first_items(limit).map(it => copy it.id)
 }
 
-data Hearing is Json { posts: List<ShownPost> }
+data Hearing is Json { posts: List<SentPost> }
 
 // Choosing and showing are one change, so no other request can add a reader in between.
 fn hold(edit state: State, resident_id: Str, parent: Text, limit: Limit, now: Moment) -> Hearing {
   claim if succeeds {
-    result.posts.map(it => it.id) == choose(old state, resident_id, parent, limit, now)
+    result.posts.map(it => it.post.value.id) == choose(old state, resident_id, parent, limit, now)
   }
 
   // Each is sent in a language that the resident reads, with its figures from before, and recorded.
   claim if succeeds {
-    every it in result.posts {
-      it.can_read
-        and showing.is_true_to(old state, resident_id, now, it)
-        and showing.is_recorded(state, resident_id, it)
+    every sent in result.posts {
+      sent.all(it => {
+        it.can_read
+          and showing.is_true_to(old state, resident_id, now, it)
+          and showing.is_recorded(state, resident_id, it)
+      })
     }
   }
 
   // Nothing is recorded for a post that's passed over.
   claim if succeeds {
     every id: Text {
-      result.posts.any(it => it.id == id)
+      showing.is_sent(result.posts, id)
         or (state.posts.row(id) == (old state).posts.row(id)
           and state.views.row((resident_id, id)) == (old state).views.row((resident_id, id)))
     }
@@ -196,13 +199,13 @@ fn hold(edit state: State, resident_id: Str, parent: Text, limit: Limit, now: Mo
 
   // No post is taken past 20 readers.
   claim if succeeds {
-    every it in result.posts {
-      state.posts.row(it.id) is some(post) and post.counts.readers <= 20
+    every sent in result.posts {
+      sent.all(it => state.posts.row(it.id) is some(post) and post.counts.readers <= 20)
     }
   }
 
   ids = choose(state, resident_id, parent, limit, now)
-  Hearing { posts: showing.show(edit state, resident_id, ids, none, now) }
+  Hearing { posts: showing.show(edit state, resident_id, ids.map(id => Pick { id }), none, now) }
 }
 
 data Wanted is http.Query { limit: Limit = 5 }

@@ -7,8 +7,9 @@ import server/verbs { Verbs }
 import ./languages { Language }
 import ./ranking
 import ./ranks { crowd_out, is_in_list, is_in_order, key_of, Rank }
-import ./showing { ShownPost }
+import ./showing { SentPost }
 import ./state { database, front_page, State }
+import ./top_replies { Pick }
 import ./views { View }
 import ./visits { PageOfVisit }
 
@@ -20,7 +21,7 @@ pub fn add_routes(edit router: http.Router<Text>) {
 type PageSize = Int where 1 <= it <= 100
 data Wanted is http.Query { from: Text? = none, limit: PageSize = 20, language: Language? = none }
 
-data Listing { posts: List<ShownPost>, next: Text? }
+data Listing { posts: List<SentPost>, next: Text? }
 Listing is Json { writes_null = true }
 
 // `below` is the rank that the previous page's last post had when it was shown.
@@ -102,20 +103,23 @@ fn show_at(
 ) -> Listing {
   // The scores that are shown are the posts' own, and never rise down the page.
   claim if succeeds {
-    every it in result.posts { showing.is_true_to(old state, resident_id, now, it) }
+    every sent in result.posts {
+      sent.all(it => showing.is_true_to(old state, resident_id, now, it))
+    }
   }
 
   claim if succeeds {
     every j in 0..result.posts.size {
       every i in 0..j {
-        result.posts[i].reception.score >= result.posts[j].reception.score
+        result.posts[i].post.value.reception.score >= result.posts[j].post.value.reception.score
       }
     }
   }
 
   claim if succeeds {
     result.posts.size <= wanted.limit and every it in result.posts {
-      is_due(old state, resident_id, parent, at, it.id) and key_of(old state, it.id) <= at.below.0
+      is_due(old state, resident_id, parent, at, it.post.value.id)
+        and key_of(old state, it.post.value.id) <= at.below.0
     }
   }
 
@@ -124,12 +128,13 @@ fn show_at(
     every other: Text {
       if is_due(old state, resident_id, parent, at, other)
           and key_of(old state, other) < at.below.0
-          and not result.posts.any(it => it.id == other) {
+          and not result.posts.any(it => it.post.value.id == other) {
         result.posts.size == wanted.limit
           and result.next is not none
           and (old state).posts.row(other) is some(post)
           and every it in result.posts {
-            it.reception.score >= ranking.score(post.counts, ranking.age_seconds(post.posted, now))
+            it.post.value.reception.score
+              >= ranking.score(post.counts, ranking.age_seconds(post.posted, now))
           }
       }
     }
@@ -137,13 +142,12 @@ fn show_at(
 
   // As in `showing.show`, each is recorded, and one that the resident can't read changes no post.
   claim if succeeds {
-    every it in result.posts { showing.is_recorded(state, resident_id, it) }
+    every sent in result.posts { sent.all(it => showing.is_recorded(state, resident_id, it)) }
   }
 
   claim if succeeds {
     every id: Text {
-      state.posts.row(id) == (old state).posts.row(id)
-        or result.posts.any(it => it.id == id and it.can_read)
+      state.posts.row(id) == (old state).posts.row(id) or showing.is_sent_readable(result.posts, id)
     }
   }
 
@@ -154,7 +158,7 @@ fn show_at(
 
   // The later pages of this visit leave out all of these.
   claim if succeeds {
-    every it in result.posts { is_listed_at(state, resident_id, it.id, at.place) }
+    every it in result.posts { is_listed_at(state, resident_id, it.post.value.id, at.place) }
   }
 
   due = first_due(state, resident_id, parent, at, wanted.limit + 1)
@@ -165,7 +169,7 @@ fn show_at(
     none
   }
 
-  posts = showing.show(edit state, resident_id, ids, wanted.language, now)
+  posts = showing.show(edit state, resident_id, ids.map(id => Pick { id }), wanted.language, now)
   mark_listed(edit state, resident_id, ids, at.place)
   Listing { posts, next }
 }

@@ -1,11 +1,13 @@
 // Showing posts to residents. Each showing is recorded, so these routes are POSTs: a GET may be
 // prefetched, or set off by another site's link, and nobody would have seen the post.
+import format { Flat }
 import json { Json }
 import server/http { Request, Response, SignedIn }
 import server/verbs { Verbs }
 import ./languages { Language, Languages }
 import ./ranking
 import ./state { database, Post, State }
+import ./top_replies { Pick }
 import ./views { Showing }
 import ./waiting
 
@@ -51,6 +53,11 @@ pub data ShownPost {
 }
 
 pub ShownPost is Json { writes_null = true }
+
+// A post in an answer. `top_reply` is left out if it's none, and is null if it's some(none).
+pub data SentPost { post: Flat<ShownPost>, top_reply: ShownPost?? }
+
+pub SentPost is Json
 
 // Chooses a version: the one that was asked for, or else one that the resident reads. The original
 // is shown if it would do as well.
@@ -132,34 +139,63 @@ spec fn other_readers(state: State, resident_id: Str, id: Str) -> Int? {
   post.counts.readers - (state.views.row((resident_id, id))?.readers() else 0)
 }
 
+// Whether `holds` is true of the post, and of any top reply that it comes with.
+pub spec fn SentPost.all(self, holds: fn(ShownPost) -> Bool) -> Bool {
+  holds(@post.value) and if @top_reply is some(some(reply)) { holds(reply) }
+}
+
+// Whether an answer has this post, at the top level or as a top reply.
+pub spec fn is_sent(answer: [SentPost], id: Str) -> Bool {
+  any sent in answer { not sent.all(it => it.id != id) }
+}
+
+pub spec fn is_sent_readable(answer: [SentPost], id: Str) -> Bool {
+  any sent in answer { not sent.all(it => it.id != id or not it.can_read) }
+}
+
+fn as_sent(state: State, resident_id: Str, pick: Pick, asked: Language?, now: Moment) -> SentPost {
+  SentPost {
+    post: Flat(as_shown(state, resident_id, pick.id, asked, now)),
+    top_reply: match pick.top_reply {
+      some(some(id)) => some(some(as_shown(state, resident_id, id, asked, now)))
+      some(none) => some(none)
+      none => none
+    },
+  }
+}
+
+fn record(edit state: State, resident_id: Str, reads: Languages, shown: ShownPost) {
+  state.edit_view(resident_id, shown.id, view => view.after_showing(shown.language, reads))
+}
+
 // Returns posts as a resident is to see them, and records that they have. It's the only way that a
 // post's text reaches a reader.
 pub fn show(
   edit state: State,
   resident_id: Str,
-  ids: [Text],
+  picks: [Pick],
   asked: Language?,
   now: Moment,
-) -> List<ShownPost> {
+) -> List<SentPost> {
   claim if succeeds {
-    result.size == ids.size and every i, it in result {
-      it.id == ids[i] and it == as_shown(old state, resident_id, ids[i], asked, now)
+    result.size == picks.size and every i, it in result {
+      it.post.value.id == picks[i].id
+        and it == as_sent(old state, resident_id, picks[i], asked, now)
     }
   }
 
   claim if succeeds {
-    every it in result { is_true_to(old state, resident_id, now, it) }
+    every sent in result { sent.all(it => is_true_to(old state, resident_id, now, it)) }
   }
 
   claim if succeeds {
-    every it in result { is_recorded(state, resident_id, it) }
+    every sent in result { sent.all(it => is_recorded(state, resident_id, it)) }
   }
 
   // A showing that the resident can't read changes no post's counts, nor anything else about it.
   claim if succeeds {
     every id: Text {
-      state.posts.row(id) == (old state).posts.row(id)
-        or result.any(it => it.id == id and it.can_read)
+      state.posts.row(id) == (old state).posts.row(id) or is_sent_readable(result, id)
     }
   }
 
@@ -172,16 +208,16 @@ pub fn show(
   }
 
   claim every id: Text {
-    ids.has(id) or state.views.row((resident_id, id)) == (old state).views.row((resident_id, id))
+    picks.any(it => it.id == id or it.top_reply == some(some(id)))
+      or state.views.row((resident_id, id)) == (old state).views.row((resident_id, id))
   }
 
   reads = state.resident(resident_id).reads
-  shown = ids.map(id => as_shown(state, resident_id, id, asked, now))
-  for done, post in shown {
-    invariant every i in 0..done { is_recorded(state, resident_id, shown[i]) }
+  answer = picks.map(pick => as_sent(state, resident_id, pick, asked, now))
+  for done, sent in answer {
+    invariant every i in 0..done { answer[i].all(it => is_recorded(state, resident_id, it)) }
     invariant every id: Text {
-      state.posts.row(id) == (old state).posts.row(id)
-        or shown.any(it => it.id == id and it.can_read)
+      state.posts.row(id) == (old state).posts.row(id) or is_sent_readable(answer, id)
     }
 
     invariant every id: Text { is_unchanged_if_own(old state, state, resident_id, id) }
@@ -190,20 +226,23 @@ pub fn show(
     }
 
     invariant every id: Text {
-      ids.has(id) or state.views.row((resident_id, id)) == (old state).views.row((resident_id, id))
+      picks.any(it => it.id == id or it.top_reply == some(some(id)))
+        or state.views.row((resident_id, id)) == (old state).views.row((resident_id, id))
     }
 
-    state.edit_view(resident_id, post.id, view => view.after_showing(post.language, reads))
+    record(edit state, resident_id, reads, sent.post.value)
+    if sent.top_reply is some(some(reply)) { record(edit state, resident_id, reads, reply) }
   }
 
-  shown
+  answer
 }
 
-data Asked is http.Query { language: Language? = none }
+data Asked is http.Query { language: Language? = none, top_reply: Bool = false }
 
 fn show_post(caller: SignedIn<Text>, request: Request, id: Text, asked: Asked) -> Response {
   database.write(request, caller, (state, tx) => {
-    http.json_of(200, show(edit state, tx.user_id, [id], asked.language, tx.now)[0])
+    pick = top_replies.pick(state, id, asked.top_reply)
+    http.json_of(200, show(edit state, tx.user_id, [pick], asked.language, tx.now)[0])
   })
 }
 
