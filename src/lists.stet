@@ -9,7 +9,7 @@ import ./ranking
 import ./ranks { crowd_out, is_in_list, is_in_order, key_of, Rank }
 import ./showing { SentPost }
 import ./state { database, front_page, State }
-import ./top_replies { Pick }
+import ./top_replies
 import ./views { View }
 import ./visits { PageOfVisit }
 
@@ -19,7 +19,13 @@ pub fn add_routes(edit router: http.Router<Text>) {
 }
 
 type PageSize = Int where 1 <= it <= 100
-data Wanted is http.Query { from: Text? = none, limit: PageSize = 20, language: Language? = none }
+
+data Wanted is http.Query {
+  from: Text? = none,
+  limit: PageSize = 20,
+  language: Language? = none,
+  top_reply: Bool = false,
+}
 
 data Listing { posts: List<SentPost>, next: Text? }
 Listing is Json { writes_null = true }
@@ -169,7 +175,8 @@ fn show_at(
     none
   }
 
-  posts = showing.show(edit state, resident_id, ids.map(id => Pick { id }), wanted.language, now)
+  picks = ids.map(id => top_replies.pick(state, id, wanted.top_reply))
+  posts = showing.show(edit state, resident_id, picks, wanted.language, now)
   mark_listed(edit state, resident_id, ids, at.place)
   Listing { posts, next }
 }

@@ -1,8 +1,8 @@
 // test/run.stet has the case of a post with 10,000 replies.
-import server/scenarios { Reply, TestClient, anonymous }
+import server/scenarios { Reply, TestClient, anonymous, move_clock }
 import ./helpers {
-  counts_of, is_refused, open_post, own_view, read_and_vote, sign_in, sign_up, sign_up_author,
-  with_server, write_post, write_reply,
+  appoint_translator, counts_of, each_text, is_refused, open_post, own_view, put_translation,
+  read_and_vote, sign_in, sign_up, sign_up_author, vote_for, with_server, write_post, write_reply,
 }
 
 with scenarios
@@ -84,5 +84,142 @@ test "the usual words for true and false are taken for them" {
       expect bob.post("/show/posts/{a}?top_reply={yes}", "").json_at("top_reply") == "null"
       expect bob.post("/show/posts/{a}?top_reply={no}", "").body == open_post(bob, a).body
     }
+  })
+}
+
+test "the front page has the newer of two replies that tie, and only that one can be voted for" {
+  with_server(() => {
+    Forum { sian, huw, bob, eve } = forum()
+    a = write_post(bob, :en, "A")
+    (r, s) = (write_reply(eve, a, :en, "R"), write_reply(sian, a, :en, "S"))
+
+    page = ask(huw, "front-page")
+    expect each_text(page, "posts", "id") == [a] and page.text_at("posts.0.top_reply.id") == s
+    expect page.int_at("posts.0.reception.readers") == 0
+    expect page.int_at("posts.0.top_reply.reception.readers") == 0
+    expect [a, s, r].map(id => counts_of(huw, id).0) == [1, 1, 0]
+    expect vote_for(huw, s).status() == 204 and is_refused(vote_for(huw, r), 409, "unread")
+  })
+}
+
+test "a liked reply leads until a new one scores more" {
+  with_server(() => {
+    Forum { sian, huw, bob, eve } = forum()
+    a = write_post(bob, :en, "A")
+    read_and_vote(bob, write_reply(eve, a, :en, "liked"))
+    move_clock(48h)
+    _ = write_reply(sian, a, :en, "two days on")
+
+    // Huw's showing halves its approval, so it isn't at the top when he asks again.
+    expect ask(huw, "front-page").text_at("posts.0.top_reply.text") == "liked"
+    expect ask(huw, "front-page").text_at("posts.0.top_reply.text") == "two days on"
+  })
+}
+
+// Returns the text of the first post's top reply, and whether the resident can read it.
+fn leading_version(page: Reply) -> (Text, Text) {
+  (page.text_at("posts.0.top_reply.text"), page.json_at("posts.0.top_reply.can_read"))
+}
+
+test "a top reply's version is chosen as any post's is, and only counts if it can be read" {
+  with_server(() => {
+    Forum { sian, huw, bob, eve } = forum()
+    w = write_reply(sian, write_post(bob, :en, "A"), :cy, "Cytuno")
+    expect leading_version(ask(eve, "front-page")) == ("Cytuno", "false")
+    expect counts_of(eve, w) == (0, 0)
+    expect own_view(eve, w) == `{"cy":"unreadable","en":"unseen","voted":false}`
+
+    expect put_translation(appoint_translator("tom"), w, :en, "Agreed").status() == 204
+    expect leading_version(ask(eve, "front-page")) == ("Agreed", "true")
+    expect counts_of(eve, w) == (1, 0)
+    expect leading_version(ask(huw, "front-page", "language=en")) == ("Agreed", "true")
+    expect counts_of(eve, w) == (2, 0)
+    expect leading_version(ask(sian, "front-page")) == ("Cytuno", "true")
+    expect leading_version(ask(bob, "front-page", "language=cy")) == ("Cytuno", "false")
+    expect counts_of(eve, w) == (2, 0)
+  })
+}
+
+test "a top reply has none of its own, until it's listed or opened" {
+  with_server(() => {
+    Forum { sian, huw, bob, eve } = forum()
+    a = write_post(bob, :en, "A")
+    r = write_reply(eve, a, :en, "R")
+    s = write_reply(sian, r, :en, "S")
+
+    page = ask(huw, "front-page")
+    expect page.text_at("posts.0.top_reply.id") == r and counts_of(huw, s) == (0, 0)
+    expect not page.json_at("posts.0.top_reply").contains("top_reply")
+
+    replies = ask(huw, "posts/{a}/replies")
+    expect each_text(replies, "posts", "id") == [r] and replies.text_at("posts.0.top_reply.id") == s
+    expect ask(huw, "posts/{s}").json_at("top_reply") == "null"
+  })
+}
+
+test "a list sends and records no top reply unless it's asked to" {
+  with_server(() => {
+    Forum { huw, bob, eve, .. } = forum()
+    a = write_post(bob, :en, "A")
+    r = write_reply(eve, a, :en, "R")
+    for path in ["front-page", "posts/{a}/replies"] {
+      expect huw.post("/show/{path}?top_reply=maybe", "").status() == 400
+    }
+
+    expect counts_of(huw, a) == (0, 0)
+    for query in ["", "?top_reply=false"] {
+      page = huw.post("/show/front-page{query}", "")
+      expect each_text(page, "posts", "id") == [a] and not page.body.contains("top_reply")
+    }
+
+    expect counts_of(huw, a) == (1, 0) and counts_of(huw, r) == (0, 0)
+    expect own_view(huw, r) == unseen
+  })
+}
+
+test "top replies take up none of a page, and come again under its idempotency key" {
+  with_server(() => {
+    Forum { sian, huw, bob, eve } = forum()
+    ids = ["A", "B", "C"].map(text => write_post(bob, :en, text))
+    replies = ids.map(id => write_reply(eve, id, :en, "Eve's"))
+    with_key = huw.with_header("idempotency-key", "k")
+
+    var page = ask(with_key, "front-page", "limit=1")
+    expect each_text(page, "posts", "id") == [ids[2]]
+    expect page.text_at("posts.0.top_reply.id") == replies[2]
+    newer = write_reply(sian, ids[2], :en, "Siân's")
+    expect ask(with_key, "front-page", "limit=1").body == page.body
+    expect counts_of(huw, newer) == (0, 0)
+
+    for i in [1, 0] {
+      page = ask(huw, "front-page", "limit=1&from={page.text_at("next")}")
+      expect each_text(page, "posts", "id") == [ids[i]]
+      expect page.text_at("posts.0.top_reply.id") == replies[i]
+    }
+
+    expect page.json_at("next") == "null"
+    expect each_text(ask(huw, "posts/{ids[2]}/replies"), "posts", "id") == [newer, replies[2]]
+  })
+}
+
+test "being sent a top reply isn't a visit to its list" {
+  with_server(() => {
+    Forum { sian, huw, bob, eve } = forum()
+    a = write_post(bob, :en, "A")
+    replies = ["R", "S"].map(text => write_reply(eve, a, :en, text))
+    for id in replies { read_and_vote(sian, id) }
+
+    first = huw.post("/show/posts/{a}/replies?limit=1", "")
+    expect each_text(first, "posts", "text") == ["S"]
+
+    // Bob's vote keeps R on top meanwhile. Five is more than the visits that a post remembers.
+    read_and_vote(bob, replies[0])
+    for _ in 0..5 {
+      expect ask(huw, "front-page").text_at("posts.0.top_reply.text") == "R"
+    }
+
+    expect bob.delete("/posts/{replies[0]}/vote").status() == 204
+    rest = huw.post("/show/posts/{a}/replies?from={first.text_at("next")}", "")
+    expect each_text(rest, "posts", "text") == ["R"]
   })
 }
