@@ -169,12 +169,45 @@ fn choose(state: State, resident_id: Str, parent: Text, limit: Limit, now: Momen
   candidates.first_items(limit).map(it => copy it.id)
 }
 
+// Returns the post's top reply, if the resident could be offered that in its own right.
+fn reply_to_offer(state: State, resident_id: Str, parent: Text, now: Moment) -> Text? {
+  id = try top_replies.first_reply(state, parent)
+  reply = state.post(id)
+  if waiting.status(reply.counts, ranking.age_seconds(reply.posted, now)) is not :waiting
+      or not (reply.is_translated or state.can_read(resident_id, reply.language))
+      or reply.author == resident_id
+      or state.view(resident_id, id).is_reader() {
+    return none
+  }
+
+  id
+}
+
+// A top reply is a showing too, so one that would break a hearing's rules is held back (NOTES.md).
+// The offered posts have the first claim on their authors' places.
+fn with_top_replies(state: State, resident_id: Str, ids: [Text], now: Moment) -> List<Pick> {
+  var authors = ids.map(id => state.post(id).author), picks = List<Pick>()
+  for id in ids {
+    if reply_to_offer(state, resident_id, id, now) is some(reply)
+        and not authors.has(state.post(reply).author) {
+      authors.push(state.post(reply).author)
+      picks.push(Pick { id, top_reply: some(some(reply)) })
+    } else {
+      picks.push(Pick { id, top_reply: some(none) })
+    }
+  }
+
+  picks
+}
+
+data Wanted is http.Query { limit: Limit = 5, top_reply: Bool = false }
 data Hearing is Json { posts: List<SentPost> }
 
 // Choosing and showing are one change, so no other request can add a reader in between.
-fn hold(edit state: State, resident_id: Str, parent: Text, limit: Limit, now: Moment) -> Hearing {
+fn hold(edit state: State, resident_id: Str, parent: Text, wanted: Wanted, now: Moment) -> Hearing {
   claim if succeeds {
-    result.posts.map(it => it.post.value.id) == choose(old state, resident_id, parent, limit, now)
+    result.posts.map(it => it.post.value.id)
+      == choose(old state, resident_id, parent, wanted.limit, now)
   }
 
   // Each is sent in a language that the resident reads, with its figures from before, and recorded.
@@ -204,21 +237,25 @@ fn hold(edit state: State, resident_id: Str, parent: Text, limit: Limit, now: Mo
     }
   }
 
-  ids = choose(state, resident_id, parent, limit, now)
-  Hearing { posts: showing.show(edit state, resident_id, ids.map(id => Pick { id }), none, now) }
-}
+  ids = choose(state, resident_id, parent, wanted.limit, now)
+  picks = if wanted.top_reply {
+    with_top_replies(state, resident_id, ids, now)
+  } else {
+    ids.map(id => Pick { id })
+  }
 
-data Wanted is http.Query { limit: Limit = 5 }
+  Hearing { posts: showing.show(edit state, resident_id, picks, none, now) }
+}
 
 fn offer_threads(caller: SignedIn<Text>, request: Request, wanted: Wanted) -> Response {
   database.write(request, caller, (state, tx) => {
-    http.json_of(200, hold(edit state, tx.user_id, front_page, wanted.limit, tx.now))
+    http.json_of(200, hold(edit state, tx.user_id, front_page, wanted, tx.now))
   })
 }
 
 fn offer_replies(caller: SignedIn<Text>, request: Request, id: Text, wanted: Wanted) -> Response {
   database.write(request, caller, (state, tx) => {
     _ = state.post(id)
-    http.json_of(200, hold(edit state, tx.user_id, id, wanted.limit, tx.now))
+    http.json_of(200, hold(edit state, tx.user_id, id, wanted, tx.now))
   })
 }

@@ -230,3 +230,107 @@ test "an empty hearing is still empty when it's asked for again under its key" {
     expect texts(ask(eve.with_header("idempotency-key", "k"))) == [] and texts(ask(eve)) == ["A"]
   })
 }
+
+// Returns each post's text with that of its top reply, or with "-" if that's null.
+fn texts_with_replies(resident: TestClient, query: Str = "") -> List<Text> {
+  reply = ask(resident, "top_reply=true&{query}")
+  List.filled_by(reply.int_at("posts.size"), i => {
+    is_null = reply.json_at("posts.{i}.top_reply") == "null"
+    top = if is_null { "-" } else { reply.text_at("posts.{i}.top_reply.text") }
+    "{reply.text_at("posts.{i}.text")} {top}"
+  })
+}
+
+test "a hearing sends top replies beyond its limit, in the version that it would choose itself" {
+  with_server(() => {
+    Forum { sian, huw, bob, eve, mair, tom } = forum()
+    (a, _) = (write_post(bob, :en, "A"), write_post(eve, :en, "B"))
+    (r, w) = (write_reply(tom, a, :en, "R"), write_reply(mair, a, :cy, "Cytuno"))
+    _ = put_translation(tom, w, :en, "Agreed")
+    s = write_reply(sian, w, :en, "S")
+
+    expect texts_with_replies(huw, "limit=2&language=en") == ["A Cytuno", "B -"]
+    expect texts_with_replies(eve, "limit=1&language=cy") == ["A Agreed"]
+    expect [w, r, s].map(id => counts_of(huw, id).0) == [2, 0, 0]
+    expect vote_for(eve, w).status() == 204
+
+    replies = bob.post("/show/posts/{a}/hearing?top_reply=true", "")
+    expect texts(replies) == ["R", "Agreed"] and replies.text_at("posts.1.top_reply.id") == s
+    expect replies.int_at("posts.1.top_reply.reception.readers") == 0
+    expect counts_of(huw, s) == (1, 0)
+  })
+}
+
+test "a hearing sends and records no top reply unless it's asked to" {
+  with_server(() => {
+    Forum { sian, huw, bob, eve, .. } = forum()
+    a = write_post(bob, :en, "A")
+    r = write_reply(eve, a, :en, "R")
+    for path in ["/show/hearing", "/show/posts/{a}/hearing"] {
+      expect huw.post("{path}?top_reply=maybe", "").status() == 400
+    }
+
+    for reply in [ask(huw), ask(sian, "top_reply=false")] {
+      expect texts(reply) == ["A"] and not reply.body.contains("top_reply")
+    }
+
+    expect counts_of(huw, r) == (0, 0)
+  })
+}
+
+test "a hearing holds back a top reply that the resident can't read, wrote or has read" {
+  with_server(() => {
+    Forum { sian, huw, bob, eve, mair, .. } = forum()
+    a = write_post(bob, :en, "A")
+    (r, w) = (write_reply(mair, a, :en, "R"), write_reply(sian, a, :cy, "W"))
+    _ = open_post(huw, w)
+
+    for resident in [eve, sian, huw] {
+      before = own_view(resident, w)
+      expect texts_with_replies(resident) == ["A -"] and own_view(resident, w) == before
+    }
+
+    expect counts_of(huw, w) == (1, 0) and counts_of(huw, r) == (0, 0)
+  })
+}
+
+test "a hearing has one post by each author, counting its top replies" {
+  with_server(() => {
+    Forum { sian, huw, bob, eve, mair, tom } = forum()
+    ids = [(bob, "A"), (eve, "B"), (sian, "C"), (tom, "D")].map(it => write_post(it.0, :en, it.1))
+    replies = [
+      write_reply(bob, ids[0], :en, "by its own author"),
+      write_reply(tom, ids[1], :en, "by a later post's"),
+      write_reply(mair, ids[2], :en, "Mair"),
+      write_reply(mair, ids[3], :en, "Mair again"),
+    ]
+
+    expect texts_with_replies(huw) == ["A -", "B -", "C Mair", "D -"]
+    expect replies.map(id => counts_of(huw, id).0) == [0, 0, 1, 0]
+  })
+}
+
+test "a top reply that's held back doesn't take its author's place in a hearing" {
+  with_server(() => {
+    Forum { sian, huw, bob, eve, .. } = forum()
+    _ = open_post(huw, write_reply(sian, write_post(bob, :en, "A"), :en, "R"))
+    _ = write_reply(sian, write_post(eve, :en, "B"), :en, "S")
+    expect texts_with_replies(huw) == ["A -", "B S"]
+  })
+}
+
+test "hearings that race don't take a top reply past twenty readers, though a list may" {
+  set_time_limit(120s)
+  with_server(() => {
+    a = write_post(sign_up_author(), :en, "A")
+    r = write_reply(sign_up("eve", [:en]), a, :en, "R")
+    for i in 0..19 { _ = open_post(sign_up("reader{i}", [:en]), r) }
+    askers = List.filled_by(3, i => sign_up("asker{i}", [:en]))
+
+    answers = simulate(only: [], () => tasks.map(askers, asker => texts_with_replies(asker)[0]))
+    expect answers.sorted() == ["A -", "A -", "A R"] and standing_of(askers[0], r) == (20, "heard")
+
+    for asker in askers { _ = asker.post("/show/front-page?top_reply=true", "") }
+    expect standing_of(askers[0], r) == (22, "heard")
+  })
+}
