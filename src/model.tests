@@ -22,6 +22,7 @@ type Action =
   | browse(Who, Which?, Limit)  // the front page, or a post's replies
   | turn_page(Which, Limit)     // from any `next` that has been sent, counted back from the latest
   | hear(Who, Which?, Limit)    // a hearing of threads, or of a post's replies
+  | toggle_top_replies(Who)     // starts or stops asking for them, on every /show route
   | vote(Who, Which)
   | read_and_vote(Who, Which)
   | withdraw(Who, Which)
@@ -64,6 +65,7 @@ type Model {
   clients: List<TestClient>,
   translator: TestClient,
   reads: List<List<Language>>,
+  wants_top_replies: [Bool; 3] = [false; 3],
   posts: List<ModelPost> = [],
   shown: List<ModelShowing> = [],
   understood: List<ModelShowing> = [],
@@ -153,14 +155,40 @@ fn Model.show(edit self, who: Who, post: Int, asked: Language?) -> Language {
   language
 }
 
+fn Model.ask(self, who: Who, target: Str) -> Reply {
+  option = if @wants_top_replies[who] { "&top_reply=true" } else { "" }
+  reply = @clients[who].post("/show/{target}{option}", "")
+  if not @wants_top_replies[who] { expect not reply.body.contains("top_reply") }
+  reply
+}
+
+fn Model.top_reply(self, post: Int) -> Int? {
+  @indexes().filter(i => @posts[i].parent == post).max_by(i => @rank(i))
+}
+
+fn Model.show_top_reply(edit self, who: Who, top: Int?, asked: Language?, reply: Reply, path: Str) {
+  if not @wants_top_replies[who] { return }
+  post = top else {
+    expect reply.json_at(path) == "null"
+    return
+  }
+
+  expect reply.text_at("{path}.id") == @posts[post].id
+  expect not reply.json_at(path).contains("top_reply")
+  expect (reply.int_at("{path}.reception.readers"), reply.int_at("{path}.reception.votes"))
+    == @counts(post)
+  expect reply.text_at("{path}.language") == @show(who, post, asked).name
+}
+
 fn Model.open(edit self, who: Who, post: Int, asked: Language?) {
-  shown = @clients[who].post("/show/posts/{@posts[post].id}?language={asked?.name else ""}", "")
+  shown = @ask(who, "posts/{@posts[post].id}?language={asked?.name else ""}")
   expect shown.text_at("language") == @show(who, post, asked).name
+  @show_top_reply(who, @top_reply(post), asked, shown, "top_reply")
 }
 
 fn Model.read_page(edit self, at: Bookmark, limit: Int) {
   list = if at.parent is some(parent) { "posts/{@posts[parent].id}/replies" } else { "front-page" }
-  page = @clients[at.who].post("/show/{list}?limit={limit}&from={at.from}", "")
+  page = @ask(at.who, "{list}?limit={limit}&from={at.from}")
   to_come = @still_to_come(at)
   expected = to_come.first_items(limit)
   expect each_text(page, "posts", "id") == expected.map(i => copy @posts[i].id)
@@ -179,6 +207,7 @@ fn Model.read_page(edit self, at: Bookmark, limit: Int) {
     expect page.int_at("{reception}.age_seconds") / 86_400 == @day - @posts[post].day
     expect page.int_at("posts.{place}.replies") == @posts.count(it => it.parent == post)
     expect page.text_at("posts.{place}.language") == @show(at.who, post, none).name
+    @show_top_reply(at.who, @top_reply(post), none, page, "posts.{place}.top_reply")
     @listed.push((at, post))
   }
 }
@@ -208,11 +237,20 @@ fn Model.hear(edit self, who: Who, parent: Int?, limit: Int) {
   expected = firsts.first_items(limit)
 
   path = if parent is some(post) { "posts/{@posts[post].id}/hearing" } else { "hearing" }
-  reply = @clients[who].post("/show/{path}?limit={limit}", "")
+  reply = @ask(who, "{path}?limit={limit}")
   expect each_text(reply, "posts", "id") == expected.map(i => copy @posts[i].id)
+  var authors = expected.map(i => @posts[i].author)
   for place, post in expected {
     expect reply.int_at("posts.{place}.reception.readers") == @counts(post).0
     expect reply.text_at("posts.{place}.language") == @show(who, post, none).name
+
+    var top = @top_reply(post)
+    if top is some(first) {
+      if not @can_be_offered(who, first) or authors.has(@posts[first].author) { top = none }
+    }
+
+    if top is some(sent) { authors.push(@posts[sent].author) }
+    @show_top_reply(who, top, none, reply, "posts.{place}.top_reply")
   }
 }
 
@@ -323,6 +361,7 @@ fn Model.act(edit self, action: Action) {
       @read_page(copy @bookmarks[which % @bookmarks.size], limit)
     }
     :hear(who, under, limit) => @hear(who, under.map(which => which % count), limit)
+    :toggle_top_replies(who) => @wants_top_replies[who] = not @wants_top_replies[who]
     :vote(who, which) => @vote(who, which % count)
     :read_and_vote(who, which) => {
       @open(who, which % count, none)
@@ -500,5 +539,27 @@ test "the server agrees with the model where many posts are waiting, and some ar
     :write(:cy, none),
   ])
   opening.append([:reply(0, :en, 2), :reply(0, :cy, 2), :reply(0, :en, none), :translate(4)])
+  check_against_model(opening, actions)
+}
+
+// A top reply is only a choice among several, and generated actions seldom answer one post twice.
+test "the server agrees with the model where everyone asks for top replies, and there are many" (
+  actions: Actions,
+) {
+  set_time_limit(120s)
+  var opening: List<Action> = [
+    :write(:en, none),
+    :write(:cy, 0),
+    :reply(0, :en, 1),
+    :reply(0, :cy, 2),
+    :reply(1, :cy, none),
+    :reply(2, :en, none),
+    :reply(1, :en, 1),
+    :read_and_vote(2, 4),
+    :translate(3),
+  ]
+
+  for who in 0..=2 { opening.push(:toggle_top_replies(who)) }
+  opening.append([:browse(1, none, 1), :browse(0, 0, 1)])
   check_against_model(opening, actions)
 }

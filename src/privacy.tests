@@ -65,6 +65,20 @@ test "nobody else can tell which of two residents was given a hearing" {
   })
 }
 
+test "nobody else can tell which of two residents was sent a top reply" {
+  route = each("front-page", "hearing")
+  two_worlds.run(with_server, worlds => {
+    Forum { bo, cai, outsiders, thread } = forum()
+    _ = write_reply(outsiders[0], thread, :cy, "Helo")
+    _ = worlds.secretly_either(
+      bo,
+      outsiders,
+      () => bo.post("/show/{route}?top_reply=true", ""),
+      () => cai.post("/show/{route}?top_reply=true", ""),
+    )
+  })
+}
+
 test "nobody else can tell which version a resident read" {
   two_worlds.run(with_server, worlds => {
     Forum { bo, outsiders, thread, .. } = forum()

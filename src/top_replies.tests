@@ -1,5 +1,6 @@
 // test/run.stet has the case of a post with 10,000 replies.
-import server/scenarios { Reply, TestClient, anonymous, move_clock }
+import tasks
+import server/scenarios { Reply, TestClient, anonymous, move_clock, wait }
 import ./helpers {
   appoint_translator, counts_of, each_text, is_refused, open_post, own_view, put_translation,
   read_and_vote, sign_in, sign_up, sign_up_author, vote_for, with_server, write_post, write_reply,
@@ -221,5 +222,36 @@ test "being sent a top reply isn't a visit to its list" {
     expect bob.delete("/posts/{replies[0]}/vote").status() == 204
     rest = huw.post("/show/posts/{a}/replies?from={first.text_at("next")}", "")
     expect each_text(rest, "posts", "text") == ["R"]
+  })
+}
+
+test "requests that race count each resident once, and each sees the readers before it" {
+  with_server(() => {
+    Forum { sian, huw, bob, eve } = forum()
+    a = write_post(bob, :en, "A")
+    r = write_reply(eve, a, :en, "R")
+    requests = [(huw, "front-page"), (huw, "posts/{a}"), (sian, "front-page")]
+    seen = simulate(only: [], () => tasks.map(requests, ((resident, path)) => {
+      at = if path == "front-page" { "posts.0." } else { "" }
+      reply = ask(resident, path)
+      (reply.int_at("{at}reception.readers"), reply.int_at("{at}top_reply.reception.readers"))
+    }))
+
+    expect seen.all(it => it.0 == it.1) and seen.count(it => it.0 == 0) == 1
+    expect counts_of(bob, a) == (2, 0) and counts_of(bob, r) == (2, 0)
+  })
+}
+
+test "whatever fails, a post and its top reply are recorded together or not at all" {
+  set_time_limit(120s)
+  with_server(() => {
+    Forum { huw, bob, eve, .. } = forum()
+    a = write_post(bob, :en, "A")
+    r = write_reply(eve, a, :en, "R")
+    reply = simulate(() => ask(huw, "front-page"))
+
+    wait(10s)  // If the connection broke, the server may still be at work.
+    expect counts_of(bob, r) == counts_of(bob, a)
+    if reply.end is :status(200) { expect counts_of(bob, r) == (1, 0) }
   })
 }
