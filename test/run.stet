@@ -215,8 +215,56 @@ fn check_largest_hearing() {
   _ = exec.stop(server, :kill, 0s)
 }
 
+fn write_reply(author: web.Client, parent: Str) -> Text {
+  call(author, "POST", "/posts/{parent}/replies", `{"language":"en","text":"R"}`).at("id").text()
+}
+
+fn check_top_of_most_replies() {
+  var server = start("replies")
+  (huw, bob, eve) = (join("huw"), join("bob", ["en"]), join("eve", ["en"]))
+  thread = call(bob, "POST", "/posts", `{"language":"en","text":"A"}`).at("id").text()
+
+  // Only the order of Eve's last two matters, so the rest can share syncs of the disk.
+  _ = tasks.map_index(most_posts - 2, max_tasks: 50, _ => write_reply(eve, thread))
+  (before_last, last) = (write_reply(eve, thread), write_reply(eve, thread))
+
+  shown = call(huw, "POST", "/show/posts/{thread}?top_reply=true")
+  check(shown.at("replies").int() == most_posts, "the post has all of her replies")
+  check(shown.at("top_reply").at("id").text() == last, "it comes with her last")
+  _ = exec.stop(server, :kill, 0s)
+  server = start("replies")
+  check(readers_of(huw, last) == 1 and readers_of(huw, before_last) == 0, "only that was recorded")
+  _ = exec.stop(server, :kill, 0s)
+}
+
+// Returns the id of a new post, which has the longest text and the longest translation.
+fn write_longest(translator: web.Client, path: Url) -> Text {
+  id = call(translator, "POST", path, longest_body("cy", 4_000)).at("id").text()
+  _ = call(translator, "PUT", "/posts/{id}/translation", longest_body("en", 8_000))
+  id
+}
+
+fn check_largest_page() {
+  server = start("page")
+  tom = join("tom")
+  _ = call(sign_in("/login", credentials("council").finish()), "PUT", "/translators/tom")
+  for _ in 0..largest_page {
+    _ = write_longest(tom, "/posts/{write_longest(tom, "/posts")}/replies")
+  }
+
+  page = call(join("bob", ["en"]), "POST", "/show/front-page?limit={largest_page}&top_reply=true")
+  sizes = page.at("posts").items().map(post => {
+    (post.at("text").text().char_count(), post.at("top_reply").at("text").text().char_count())
+  })
+
+  check(sizes == List.filled(largest_page, (8_000, 8_000)), "it has every post and reply in full")
+  _ = exec.stop(server, :kill, 0s)
+}
+
 fn main() {
   check_lists_and_queue()
   check_flooded_hearing()
   check_largest_hearing()
+  check_top_of_most_replies()
+  check_largest_page()
 }
