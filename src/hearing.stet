@@ -171,6 +171,15 @@ fn choose(state: State, resident_id: Str, parent: Text, limit: Limit, now: Momen
 
 // Returns the post's top reply, if the resident could be offered that in its own right.
 fn reply_to_offer(state: State, resident_id: Str, parent: Text, now: Moment) -> Text? {
+  claim if succeeds and result is none and top_replies.first_reply(state, parent) is some(reply) {
+    not can_be_offered(state, resident_id, parent, now, reply)
+  }
+
+  claim if succeeds and result is some(reply) {
+    top_replies.is_first_reply(state, parent, reply)
+      and can_be_offered(state, resident_id, parent, now, reply)
+  }
+
   id = try top_replies.first_reply(state, parent)
   reply = state.post(id)
   if waiting.status(reply.counts, ranking.age_seconds(reply.posted, now)) is not :waiting
@@ -183,11 +192,64 @@ fn reply_to_offer(state: State, resident_id: Str, parent: Text, now: Moment) -> 
   id
 }
 
+spec fn reply_of(pick: Pick) -> Text? { try pick.top_reply }
+
+// Whether any top reply is its post's first, and could be offered in its own right.
+spec fn can_come_along(state: State, resident_id: Str, now: Moment, pick: Pick) -> Bool {
+  if reply_of(pick) is some(reply) {
+    top_replies.is_first_reply(state, pick.id, reply)
+      and can_be_offered(state, resident_id, pick.id, now, reply)
+  }
+}
+
+// Whether `author` wrote one of these posts, or one of these top replies.
+spec fn has_a_place(state: State, ids: [Text], picks: [Pick], author: Text?) -> Bool {
+  (any id in ids { author_of(state, id) == author })
+    or (any pick in picks {
+      reply_of(pick) is some(reply) and author_of(state, reply) == author
+    })
+}
+
+// Whether no top reply has the same author as one of the posts, or as an earlier top reply.
+spec fn have_new_authors(state: State, ids: [Text], picks: [Pick]) -> Bool {
+  every j in 0..picks.size {
+    if reply_of(picks[j]) is some(reply) {
+      (every id in ids { author_of(state, id) != author_of(state, reply) }) and every i in 0..j {
+        if reply_of(picks[i]) is some(earlier) {
+          author_of(state, earlier) != author_of(state, reply)
+        }
+      }
+    }
+  }
+}
+
 // A top reply is a showing too, so one that would break a hearing's rules is held back (NOTES.md).
 // The offered posts have the first claim on their authors' places.
 fn with_top_replies(state: State, resident_id: Str, ids: [Text], now: Moment) -> List<Pick> {
+  claim if succeeds {
+    result.size == ids.size and every i, pick in result {
+      pick.id == ids[i]
+        and pick.top_reply is not none
+        and can_come_along(state, resident_id, now, pick)
+    }
+  }
+
+  claim if succeeds { have_new_authors(state, ids, result) }
+
   var authors = ids.map(id => state.post(id).author), picks = List<Pick>()
-  for id in ids {
+  for done, id in ids {
+    invariant picks.size == done and every i, pick in picks {
+      pick.id == ids[i]
+        and pick.top_reply is not none
+        and can_come_along(state, resident_id, now, pick)
+    }
+
+    invariant every author: Text {
+      authors.has(author) == has_a_place(state, ids, picks, author)
+    }
+
+    invariant have_new_authors(state, ids, picks)
+
     if reply_to_offer(state, resident_id, id, now) is some(reply)
         and not authors.has(state.post(reply).author) {
       authors.push(state.post(reply).author)
@@ -221,12 +283,35 @@ fn hold(edit state: State, resident_id: Str, parent: Text, wanted: Wanted, now: 
     }
   }
 
-  // Nothing is recorded for a post that's passed over.
+  // There are top replies only if they were asked for, and they keep the rules for offered posts.
+  claim if succeeds {
+    every sent in result.posts {
+      (sent.top_reply is not none) == wanted.top_reply
+        and can_come_along(old state, resident_id, now, sent.pick())
+    }
+  }
+
+  claim if succeeds {
+    have_new_authors(
+      old state,
+      result.posts.map(it => it.post.value.id),
+      result.posts.map(it => it.pick()),
+    )
+  }
+
+  claim if succeeds {
+    every sent in result.posts {
+      sent.all(it => {
+        showing.is_chosen(old state, resident_id, none, it)
+          and showing.is_counted(old state, state, resident_id, it.id, it.language)
+      })
+    }
+  }
+
+  // Nothing is recorded for a post that's passed over, or for a reply that's held back.
   claim if succeeds {
     every id: Text {
-      showing.is_sent(result.posts, id)
-        or (state.posts.row(id) == (old state).posts.row(id)
-          and state.views.row((resident_id, id)) == (old state).views.row((resident_id, id)))
+      showing.is_sent(result.posts, id) or showing.is_untouched(old state, state, resident_id, id)
     }
   }
 

@@ -162,6 +162,27 @@ fn show_at(
     showing.is_unchanged_if_own(old state, state, resident_id, id)
   }
 
+  // Each has its first reply just if that was asked for, and the two are shown and counted alike.
+  claim if succeeds {
+    every sent in result.posts { sent.pick().is_as_asked(old state, wanted.top_reply) }
+  }
+
+  claim if succeeds {
+    every sent in result.posts {
+      sent.all(it => {
+        showing.is_chosen(old state, resident_id, wanted.language, it)
+          and showing.is_counted(old state, state, resident_id, it.id, it.language)
+      })
+    }
+  }
+
+  // Nothing is recorded for a post or a reply that isn't sent.
+  claim if succeeds {
+    every id: Text {
+      showing.is_sent(result.posts, id) or showing.is_untouched(old state, state, resident_id, id)
+    }
+  }
+
   // The later pages of this visit leave out all of these.
   claim if succeeds {
     every it in result.posts { is_listed_at(state, resident_id, it.post.value.id, at.place) }
@@ -191,7 +212,8 @@ spec fn is_listed_at(state: State, resident_id: Str, id: Str, place: PageOfVisit
 spec fn counts_the_same(before: State, after: State, resident_id: Str, id: Str) -> Bool {
   after.posts.row(id) == before.posts.row(id)
     and if before.views.row((resident_id, id)) is some(was) {
-      after.views.row((resident_id, id)) is some(view) and view.cy == was.cy and view.en == was.en
+      after.views.row((resident_id, id)) is some(view)
+        and view == View { ..was, listings: view.listings }
     }
 }
 
@@ -202,16 +224,23 @@ fn mark_listed(edit state: State, resident_id: Str, ids: [Text], place: PageOfVi
   }
 
   claim every id: Text { counts_the_same(old state, state, resident_id, id) }
+  claim every id: Text {
+    ids.has(id) or showing.is_untouched(old state, state, resident_id, id)
+  }
 
   for done, id in ids {
     invariant every i in 0..done { is_listed_at(state, resident_id, ids[i], place) }
     invariant every other: Text { counts_the_same(old state, state, resident_id, other) }
+    invariant every other: Text {
+      ids.has(other) or showing.is_untouched(old state, state, resident_id, other)
+    }
 
     state.edit_view(resident_id, id, view => View { ..view, listings: view.listings.adding(place) })
   }
 }
 
-fn show_page(edit state: State, tx: Tx, parent: Text, wanted: Wanted) -> Listing {
+// This is `inline` to shorten the proofs that the two routes keep `State.rules`.
+inline fn show_page(edit state: State, tx: Tx, parent: Text, wanted: Wanted) -> Listing {
   _ = state.resident(tx.user_id)
   cursor = cursor_for(edit state, tx.user_id, wanted.from)
   show_at(edit state, tx.user_id, parent, cursor, wanted, tx.now)

@@ -5,6 +5,7 @@ import ./languages { Language, Languages }
 import ./queue
 import ./showing
 import ./state { Resident, State }
+import ./top_replies
 import ./views { View }
 import ./voting
 
@@ -48,6 +49,20 @@ pub fn a_shown_post_keeps_secrets(
   before = outcome(() => showing.as_shown(state, caller, id, asked, now))
   after = outcome(() => showing.as_shown(other, caller, id, asked, now))
   proof_only(identical(before, after))
+}
+
+pub fn a_top_reply_keeps_secrets(
+  state: State,
+  owner: Str,
+  secret: Secret,
+  id: Text,
+) -> ProofOnly<Bool> fails nothing {
+  claim result
+
+  other = with_secret(state, owner, secret)
+  before = top_replies.first_reply(state, id)
+  after = top_replies.first_reply(other, id)
+  proof_only(before == after)
 }
 
 pub type Vote = unchanged | cast | withdrawn

@@ -8,7 +8,7 @@ import ./languages { Language, Languages }
 import ./ranking
 import ./state { database, Post, State }
 import ./top_replies { Pick }
-import ./views { Showing }
+import ./views { Showing, View }
 import ./waiting
 
 pub fn add_routes(edit router: http.Router<Text>) {
@@ -71,6 +71,7 @@ fn language_to_show(post: Post, reads: Languages, asked: Language?) -> Language 
 
 // Whether `shown` is the version that it's said to be, with the post's own figures.
 pub spec fn is_true_to(state: State, resident_id: Str, now: Moment, shown: ShownPost) -> Bool {
+  opaque
   state.posts.row(shown.id) is some(post)
     and shown.reception.readers == post.counts.readers
     and shown.reception.votes == post.counts.votes
@@ -83,6 +84,16 @@ pub spec fn is_true_to(state: State, resident_id: Str, now: Moment, shown: Shown
     } else {
       state.translations.row(shown.id)?.text == shown.text
     }
+}
+
+spec fn language_for(state: State, resident_id: Str, id: Str, asked: Language?) -> Language? {
+  language_to_show(try state.posts.row(id), (try state.residents.row(resident_id)).reads, asked)
+}
+
+// Whether it's the version that `language_to_show` chooses.
+pub spec fn is_chosen(state: State, resident_id: Str, asked: Language?, shown: ShownPost) -> Bool {
+  opaque
+  language_for(state, resident_id, shown.id, asked) == shown.language
 }
 
 // This records nothing, so package.stet keeps routes from calling it.
@@ -100,6 +111,8 @@ pub fn as_shown(
   claim if succeeds and asked is none and state.posts.row(id) is some(stored) {
     result.can_read == (stored.is_translated or state.can_read(resident_id, stored.language))
   }
+
+  claim if succeeds { is_chosen(state, resident_id, asked, result) }
 
   reads = state.resident(resident_id).reads
   post = state.post(id)
@@ -146,14 +159,67 @@ pub spec fn SentPost.all(self, holds: fn(ShownPost) -> Bool) -> Bool {
 
 // Whether an answer has this post, at the top level or as a top reply.
 pub spec fn is_sent(answer: [SentPost], id: Str) -> Bool {
-  any sent in answer { not sent.all(it => it.id != id) }
+  any sent in answer { sent.pick().has(id) }
 }
 
 pub spec fn is_sent_readable(answer: [SentPost], id: Str) -> Bool {
   any sent in answer { not sent.all(it => it.id != id or not it.can_read) }
 }
 
+pub spec fn SentPost.pick(self) -> Pick {
+  Pick {
+    id: @post.value.id,
+    top_reply: match @top_reply {
+      some(some(reply)) => some(some(reply.id))
+      some(none) => some(none)
+      none => none
+    },
+  }
+}
+
+// Whether the post and the resident's view of it are as they were.
+pub spec fn is_untouched(before: State, after: State, resident_id: Str, id: Str) -> Bool {
+  after.posts.row(id) == before.posts.row(id)
+    and after.views.row((resident_id, id)) == before.views.row((resident_id, id))
+}
+
+// Whether they've changed by exactly one showing in this language, apart from a list's marks.
+pub spec fn is_counted(
+  before: State,
+  after: State,
+  resident_id: Str,
+  id: Str,
+  language: Language,
+) -> Bool {
+  opaque
+  resident = before.residents.row(resident_id) else return false
+  post = before.posts.row(id) else return false
+  next = after.posts.row(id) else return false
+  view = after.views.row((resident_id, id)) else return false
+  was = before.views.row((resident_id, id))
+    else View { post: id, is_own: post.author == resident_id }
+  view == View { ..was.after_showing(language, resident.reads), listings: view.listings }
+    and next == Post { ..post, counts: next.counts }
+    and next.counts.readers == post.counts.readers - was.readers() + view.readers()
+    and next.counts.votes == post.counts.votes
+}
+
 fn as_sent(state: State, resident_id: Str, pick: Pick, asked: Language?, now: Moment) -> SentPost {
+  claim if succeeds { result.pick() == pick }
+  claim if succeeds {
+    result.post.value == as_shown(state, resident_id, pick.id, asked, now)
+  }
+
+  claim if succeeds and result.top_reply is some(some(reply)) {
+    reply == as_shown(state, resident_id, reply.id, asked, now)
+  }
+
+  claim if succeeds {
+    result.all(it => {
+      is_true_to(state, resident_id, now, it) and is_chosen(state, resident_id, asked, it)
+    })
+  }
+
   SentPost {
     post: Flat(as_shown(state, resident_id, pick.id, asked, now)),
     top_reply: match pick.top_reply {
@@ -168,6 +234,53 @@ fn record(edit state: State, resident_id: Str, reads: Languages, shown: ShownPos
   state.edit_view(resident_id, shown.id, view => view.after_showing(shown.language, reads))
 }
 
+fn record_all(
+  edit state: State,
+  resident_id: Str,
+  reads: Languages,
+  answer: [SentPost],
+  asked: ProofOnly<Language?>,
+) {
+  proved require state.residents.row(resident_id)?.reads == reads
+  proved require every sent in answer { sent.all(it => is_chosen(state, resident_id, asked, it)) }
+
+  claim if succeeds {
+    every sent in answer {
+      sent.all(it => is_counted(old state, state, resident_id, it.id, it.language))
+    }
+  }
+
+  claim every id: Text {
+    is_sent(answer, id) or is_untouched(old state, state, resident_id, id)
+  }
+
+  claim every id: Text { is_unchanged_if_own(old state, state, resident_id, id) }
+  claim every id: Text {
+    other_readers(state, resident_id, id) == other_readers(old state, resident_id, id)
+  }
+
+  for done, sent in answer {
+    invariant every i in 0..done {
+      answer[i].all(it => is_counted(old state, state, resident_id, it.id, it.language))
+    }
+
+    invariant every id: Text {
+      is_untouched(old state, state, resident_id, id)
+        or (is_sent(answer, id)
+          and language_for(old state, resident_id, id, asked) is some(language)
+          and is_counted(old state, state, resident_id, id, language))
+    }
+
+    invariant every id: Text { is_unchanged_if_own(old state, state, resident_id, id) }
+    invariant every id: Text {
+      other_readers(state, resident_id, id) == other_readers(old state, resident_id, id)
+    }
+
+    record(edit state, resident_id, reads, sent.post.value)
+    if sent.top_reply is some(some(reply)) { record(edit state, resident_id, reads, reply) }
+  }
+}
+
 // Returns posts as a resident is to see them, and records that they have. It's the only way that a
 // post's text reaches a reader.
 pub fn show(
@@ -179,17 +292,27 @@ pub fn show(
 ) -> List<SentPost> {
   claim if succeeds {
     result.size == picks.size and every i, it in result {
-      it.post.value.id == picks[i].id
-        and it == as_sent(old state, resident_id, picks[i], asked, now)
+      it.pick() == picks[i] and it == as_sent(old state, resident_id, picks[i], asked, now)
     }
   }
 
   claim if succeeds {
-    every sent in result { sent.all(it => is_true_to(old state, resident_id, now, it)) }
+    every sent in result {
+      sent.all(it => {
+        is_true_to(old state, resident_id, now, it) and is_chosen(old state, resident_id, asked, it)
+      })
+    }
   }
 
   claim if succeeds {
     every sent in result { sent.all(it => is_recorded(state, resident_id, it)) }
+  }
+
+  // A top reply counts in just the same way as the post that it comes with.
+  claim if succeeds {
+    every sent in result {
+      sent.all(it => is_counted(old state, state, resident_id, it.id, it.language))
+    }
   }
 
   // A showing that the resident can't read changes no post's counts, nor anything else about it.
@@ -208,41 +331,43 @@ pub fn show(
   }
 
   claim every id: Text {
-    picks.any(it => it.id == id or it.top_reply == some(some(id)))
-      or state.views.row((resident_id, id)) == (old state).views.row((resident_id, id))
+    picks.any(it => it.has(id)) or is_untouched(old state, state, resident_id, id)
   }
 
   reads = state.resident(resident_id).reads
   answer = picks.map(pick => as_sent(state, resident_id, pick, asked, now))
-  for done, sent in answer {
-    invariant every i in 0..done { answer[i].all(it => is_recorded(state, resident_id, it)) }
-    invariant every id: Text {
-      state.posts.row(id) == (old state).posts.row(id) or is_sent_readable(answer, id)
-    }
-
-    invariant every id: Text { is_unchanged_if_own(old state, state, resident_id, id) }
-    invariant every id: Text {
-      other_readers(state, resident_id, id) == other_readers(old state, resident_id, id)
-    }
-
-    invariant every id: Text {
-      picks.any(it => it.id == id or it.top_reply == some(some(id)))
-        or state.views.row((resident_id, id)) == (old state).views.row((resident_id, id))
-    }
-
-    record(edit state, resident_id, reads, sent.post.value)
-    if sent.top_reply is some(some(reply)) { record(edit state, resident_id, reads, reply) }
-  }
-
+  record_all(edit state, resident_id, reads, answer, proof_only(asked))
   answer
 }
 
 data Asked is http.Query { language: Language? = none, top_reply: Bool = false }
 
+fn open(edit state: State, resident_id: Str, id: Text, asked: Asked, now: Moment) -> SentPost {
+  claim if succeeds {
+    result.post.value.id == id and result.pick().is_as_asked(old state, asked.top_reply)
+  }
+
+  claim if succeeds {
+    result.all(it => {
+      is_true_to(old state, resident_id, now, it)
+        and is_chosen(old state, resident_id, asked.language, it)
+        and is_counted(old state, state, resident_id, it.id, it.language)
+    })
+  }
+
+  claim if succeeds {
+    every other: Text {
+      result.pick().has(other) or is_untouched(old state, state, resident_id, other)
+    }
+  }
+
+  pick = top_replies.pick(state, id, asked.top_reply)
+  show(edit state, resident_id, [pick], asked.language, now)[0]
+}
+
 fn show_post(caller: SignedIn<Text>, request: Request, id: Text, asked: Asked) -> Response {
   database.write(request, caller, (state, tx) => {
-    pick = top_replies.pick(state, id, asked.top_reply)
-    http.json_of(200, show(edit state, tx.user_id, [pick], asked.language, tx.now)[0])
+    http.json_of(200, open(edit state, tx.user_id, id, asked, tx.now))
   })
 }
 
