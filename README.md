@@ -65,7 +65,7 @@ A language is `cy` or `en`. Every route but `/join`, `/login` and `/healthz` nee
 The `/show` routes are POSTs because they record what you were shown, so a client should call them
 only for what it displays. They give you the original if you read it, else the translation, else the
 original with `can_read` false. `?language=cy` asks for that version wherever there is one, except
-in a hearing.
+in a hearing. `?top_reply=true` adds each post's leading reply (see below).
 
 Lists take `?limit=` (1 to 100, or 20 if it's left out), and `?from=` with the last page's `next`. A
 post may have 4,000 characters and a translation 8,000. Replies go 100 deep, and a resident may
@@ -74,6 +74,28 @@ write 10,000 posts.
 Showing a page can lower its posts, so asking for it again may give others, and the later pages
 leave out both lots. A client that may retry should send an `idempotency-key` header, and repeat it.
 It then gets the first reply, or 409 if that ran to megabytes and was too large to keep.
+
+## Top replies
+
+To display where each discussion has got to, add `?top_reply=true` to any `/show` route:
+
+    call $SIAN POST /posts/$ID/replies '{"language":"en","text":"Even on Sundays"}'
+    call $BOB POST '/show/front-page?top_reply=true'
+    # {"posts":[{"id":…,"text":"We need a late bus",…,
+    #            "top_reply":{"id":…,"text":"Even on Sundays",…}}],"next":null}
+
+Each post gains `top_reply`: the direct reply that would come first in its list of replies, or null
+if it has none. That's in the form that lists use, with no `top_reply` of its own, and its version
+is chosen by the same rule as its post's. It's a showing like any other, so display it, and let the
+resident vote. Without the option, or with `top_reply=false`, there's no such field.
+
+Top replies take up none of `limit`, and don't change the posts, their order or `next`. Opening a
+post with its top reply took under a millisecond, whether it had one reply or 10,000.
+
+**A hearing holds back a top reply that would break its own rules** (below), so there `top_reply`
+may be null though `replies` isn't 0. The reply has to be waiting, and one that you can read, didn't
+write and aren't a reader of. Its author mustn't have written one of the offered posts, or an
+earlier top reply in the answer. NOTES.md asks the owner whether that's wanted.
 
 ## Hearings
 
@@ -169,7 +191,7 @@ Proved of a page of the front page or of replies:
   posts that NOTES.md says, and that a resident's request to be shown posts isn't refused.
 
 Proved of a hearing:
-- It has only posts that are waiting in its list, and that you can read, didn't write and aren't a
+- It offers only posts that are waiting in its list, and that you can read, didn't write and aren't a
   reader of. They're in the order above, no more than `limit`, and each by a different author.
 - Such a post is only left out if the answer is full of posts that come no later, or has one by its
   author that comes no later.
@@ -178,6 +200,17 @@ Proved of a hearing:
 - Only tested: that a resident's request isn't refused, that the original is preferred, that a list
   being paged isn't disturbed, and the `hearing` in a reception. Posts that tie and were posted at
   the same moment may come in any order, as far as the proofs go.
+
+Proved of top replies, on every `/show` route:
+- One that you're sent is a direct reply to its post, and none of the others scores more. Outside a
+  hearing, it's null only if the post has no replies.
+- It comes with its own words and its counts from just before, in the version that the same rule
+  chooses. It changes its counts and your recorded showings just as opening that version would.
+- You're sent none unless you ask, and nothing is recorded for a reply that you aren't sent.
+- In a hearing, it's waiting, and you can read it, didn't write it and aren't a reader of it. Nothing
+  else in the answer is by its author, and it isn't taken past 20 readers.
+- Only tested: that the newer of two that tie is sent, that it isn't a visit to its list, and that a
+  hearing holds back no more than it has to.
 
 Proved of the translators' queue:
 - It has only untranslated posts, with their true `approval`, `locked_out` and `priority`, in the
@@ -191,8 +224,8 @@ Proved of the translators' queue:
 
 Proved of privacy, as long as the totals stay the same:
 - Another resident's views, votes and languages make no difference to a post as it's shown to you,
-  to its reception, or to whether your vote or correction is accepted. Their views and votes make
-  none to the queue.
+  to its reception, to which of its replies comes first, or to whether your vote or correction is
+  accepted. Their views and votes make none to the queue.
 - Only tested: that the same goes for which posts are on a page or in a hearing, for the other
   routes, and for who reads which language in the queue, and that the log doesn't say which post
   anyone read. Nothing checks whether the time that a reply takes gives a secret away. In a small
@@ -204,5 +237,5 @@ its resident has dropped, and nobody has over 10,000 posts.
 
 Also only tested: the JSON that's sent, who may call each route, and requests that race or meet a
 crash, including between the batches in which a language is dropped. Generated sequences of requests
-are compared with a plain model, which pages through the lists and the queue and asks for hearings,
-and test/run.stet runs the built server at its largest sizes.
+are compared with a plain model, which pages through the lists and the queue and asks for hearings
+and top replies, and test/run.stet runs the built server at its largest sizes.
