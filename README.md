@@ -145,8 +145,14 @@ A correction is saved all at once, and other writes wait for it. That took 0.06 
 
 ## What's proved, and what's only tested
 
-The proofs take the store and sign-in on trust. Those about a reply stop at the record that the route
-turns into JSON, and rely on its handler to pass the real caller.
+These limits apply to all the proofs below:
+- They take the store and sign-in on trust. "Accepted" means that the forum's own rules allow a
+  request. It can still fail, as when the server is full or the change is too large.
+- A proof about an answer covers the code that works it out. It's only tested that each route gives
+  that code the right caller, post and options, and sends the result as JSON.
+- They don't cover the order of two posts with the same score, or of two that tie in a hearing or the
+  queue and were posted at the same moment. That's only tested, as is paging through such ties.
+- They don't cover retries with an `idempotency-key`. REVIEWS.md has a bug in those.
 
 Proved of every change, whichever route makes it:
 - A post's readers and votes move exactly as its residents' views do. A resident has one view for
@@ -155,11 +161,14 @@ Proved of every change, whichever route makes it:
 - A showing only starts to count in a language that its resident reads.
 - Only a post's reader can vote for it, and nobody can change another's languages or votes. Another's
   view only changes along with its post's language, and then only by having its showing moved.
-- A post's words, author and age never change, and nor does its language once it's translated.
+- A post's original words, author and time of posting never change, and nor does its language once
+  it's translated. A translation can be replaced.
 
 Proved of showings, votes and scores:
-- Showing you a post in a language that you don't read changes no post's counts. The version that
-  you're shown is the one that's recorded, and it comes with the post's own counts and score.
+- Showing you a post in a language that you don't read changes no post's counts.
+- The version that you're shown is the one that's recorded, and it comes with its own words and the
+  post's true readers, votes and score. Unless you ask for a language, it's one that you read, if
+  there is one.
 - Showing you your own post changes none of its counts. Your vote for it is refused, and neither
   that nor taking a vote back changes anything.
 - A reader's vote is accepted, and so is taking it back. A translator who reads both languages can
@@ -168,6 +177,10 @@ Proved of showings, votes and scores:
 - Posts with the same counts and age have the same score, whatever their language.
 - `approval` is the Wilson bound to a millionth, and is never above the share of readers who voted.
   A vote never lowers it, and a reader who doesn't vote never raises it.
+- Only tested: that you get the version that `?language=` asks for, and otherwise the original if
+  you read both. The same goes for a shown post's `author` and number of `replies`, for what
+  `GET /posts/:id/reception` reports, and for a `/show` request not being wrongly refused.
+- A shown post's `voted` is neither proved nor tested.
 
 Proved of correcting a post's language:
 - It's accepted just when the translator reads both languages, and the post exists and is either
@@ -179,38 +192,38 @@ Proved of correcting a post's language:
 Proved of older data: when an author's view is left out, the post loses just what that had added.
 Finding all of those views is only tested, on a small forum that the last release saved.
 
-Proved of a page of the front page or of replies:
+Proved of a page of the front page or of replies, where a *visit* is one reading of a list, from its
+first page on:
 - Its posts belong to that list, and the scores that it shows never rise down the page.
 - A first page leaves a post out only if it's full of posts that score at least as much, and it then
-  has a `next`. The same goes for a later page, among the posts that score less than its cursor,
-  apart from those that the visit is taken to have shown already.
-- Each post is marked so that the visit's later pages leave it out, and marking it for another visit
-  doesn't undo that.
-- Only tested: the order of posts with equal scores, that no page has a post twice, that `next` is
-  the right place, that nothing else erases a mark, that a visit is taken to have shown only the
-  posts that NOTES.md says, and that a resident's request to be shown posts isn't refused.
+  has a `next`. The same goes for a later page, among the posts that rank below its `from`, apart
+  from those that are marked as already shown in this visit.
+- Each post on the page is given that mark, so that the visit's later pages leave it out. Marking it
+  for another visit doesn't undo that.
+- Only tested: that paging from start to end repeats no post, and misses only those that NOTES.md
+  says it may. That also depends on `next` being the right place, on no page having a post twice,
+  and on no mark being wrongly added or erased.
 
 Proved of a hearing:
 - It offers only posts that are waiting in its list, and that you can read, didn't write and aren't a
-  reader of. They're in the order above, no more than `limit`, and each by a different author.
-- Such a post is only left out if the answer is full of posts that come no later, or has one by its
-  author that comes no later.
+  reader of. There are no more than `limit`, each by a different author, in the order that
+  "Hearings" gives.
+- Such a post is only left out if the answer is full of posts that come before it or tie with it, or
+  if one of those is by the same author.
 - Each is sent in a language that you read, with its counts from just before, and is recorded. None
   is taken past 20 readers, and nothing is recorded for a post that's passed over.
-- Only tested: that a resident's request isn't refused, that the original is preferred, that a list
-  being paged isn't disturbed, and the `hearing` in a reception. Posts that tie and were posted at
-  the same moment may come in any order, as far as the proofs go.
+- Only tested: that a list being paged isn't disturbed.
 
 Proved of top replies, on every `/show` route:
 - One that you're sent is a direct reply to its post, and none of the others scores more. Outside a
   hearing, it's null only if the post has no replies.
-- It comes with its own words and its counts from just before, in the version that the same rule
-  chooses. It changes its counts and your recorded showings just as opening that version would.
+- It comes with its own words and its counts from just before, and its version is chosen by the same
+  rule as its post's. Being sent it counts, and is recorded, just as opening that version would be.
 - You're sent none unless you ask, and nothing is recorded for a reply that you aren't sent.
 - In a hearing, it's waiting, and you can read it, didn't write it and aren't a reader of it. Nothing
   else in the answer is by its author, and it isn't taken past 20 readers.
-- Only tested: that the newer of two that tie is sent, that it isn't a visit to its list, and that a
-  hearing holds back no more than it has to.
+- Only tested: that being sent one isn't a visit to its list, and that a hearing holds back no more
+  than it has to.
 
 Proved of the translators' queue:
 - It has only untranslated posts, with their true `approval`, `locked_out` and `priority`, in the
@@ -219,23 +232,24 @@ Proved of the translators' queue:
   wasn't sent, and is null only at the queue's end.
 - An entry's `context` runs from the start of its thread to its parent with none missing, and has
   each post's own words, its translation and whether it needs one.
-- Only tested: the order and paging of posts that tie and were posted at the same moment, that no
-  post comes twice, that `next` is read back as it was sent, and that a translator isn't refused.
+- Only tested: that no post comes twice, that `next` is read back as it was sent, and that a
+  translator isn't refused.
 
-Proved of privacy, as long as the totals stay the same:
+Proved of privacy, apart from what the totals show, such as a post's numbers of readers and votes:
 - Another resident's views, votes and languages make no difference to a post as it's shown to you,
   to its reception, to which of its replies comes first, or to whether your vote or correction is
   accepted. Their views and votes make none to the queue.
-- Only tested: that the same goes for which posts are on a page or in a hearing, for the other
-  routes, and for who reads which language in the queue, and that the log doesn't say which post
-  anyone read. Nothing checks whether the time that a reply takes gives a secret away. In a small
-  forum, the totals themselves may.
+- Only tested: that they make none to which posts are on a page or in a hearing, or to the other
+  routes, that the queue doesn't say who reads which language, and that the log doesn't say which
+  post anyone read.
+- Nothing checks whether the time that a request takes gives a secret away. In a small forum, the
+  totals themselves may.
 
 Checked on every write, which is refused if it fails: only a translator translates or corrects a
 language, a correction leaves no showing in the old one, no showing still counts in a language that
 its resident has dropped, and nobody has over 10,000 posts.
 
-Also only tested: the JSON that's sent, who may call each route, and requests that race or meet a
-crash, including between the batches in which a language is dropped. Generated sequences of requests
-are compared with a plain model, which pages through the lists and the queue and asks for hearings
-and top replies, and test/run.stet runs the built server at its largest sizes.
+Also only tested: who may call each route, and requests that race or meet a crash, even partway
+through dropping a language. Generated sequences of requests are compared with a plain model, which
+pages through the lists and the queue and asks for hearings and top replies, and test/run.stet runs
+the built server at its largest sizes.
