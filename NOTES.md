@@ -1,12 +1,7 @@
 # Notes
 
 ## Open questions
-- **Should rules 11 and 13 cover the top replies in a hearing?** Every `/show` route was to send top
-  replies, but that ticket didn't lift these rules, and a top reply is a showing like any other. So
-  for now they do. In a hearing, `top_reply` is null, and nothing is recorded, if the first reply is
-  heard or lapsed, if the resident can't read it, wrote it or is already its reader, or if its author
-  wrote one of the offered posts or an earlier top reply in the answer. No other reply takes its
-  place. If the rules are only meant for the offered posts, a hearing can send what a list would.
+None.
 
 ## Rules that must always hold
 1. Being shown a post in a language that I can't read never counts against it. If its language is
@@ -41,7 +36,7 @@
 ## Other rules
 The owner has decided these, which SPEC.md left open:
 - A resident is anyone who joins. Nothing checks an address, or that one person has one account, so
-  "counts once" means once for each account.
+  "counts once" means once for each account. One person with 20 accounts can end a post's hearing.
 - There are no votes against. A reader who doesn't vote is all that lowers a post's estimate.
 - Adding a language doesn't make earlier showings count. Dropping one stops earlier showings in it
   from counting, and votes stand. So dropping a language and adding it again takes back having read
@@ -71,6 +66,8 @@ The owner has decided these, which SPEC.md left open:
   translator's own post, and nothing records who did it.
 - Top replies take up none of `limit`, and don't change which posts are sent, their order or `next`.
   Being sent one isn't a visit to its list. Its version is chosen by the same rule as its post's.
+- Rules 11 and 13 cover a hearing's top replies. There `top_reply` is null, and nothing is recorded,
+  if the first reply would break them. No other reply takes its place.
 
 These are the program's own choices:
 - A correction moves the author's own showing in `you` by the same rule, though it never counts.

@@ -95,7 +95,7 @@ post with its top reply took under a millisecond, whether it had one reply or 10
 **A hearing holds back a top reply that would break its own rules** (below), so there `top_reply`
 may be null though `replies` isn't 0. The reply has to be waiting, and one that you can read, didn't
 write and aren't a reader of. Its author mustn't have written one of the offered posts, or an
-earlier top reply in the answer. NOTES.md asks the owner whether that's wanted.
+earlier top reply in the answer.
 
 ## Hearings
 
