@@ -4,68 +4,19 @@
 // address in URL.
 import exec
 import json
-import settings
 import tasks
 import unix
 import web
+import ./server { call, check, credentials, join, readers_of, sign_in, start }
 
 const most_posts = 10_000
 const deepest_reply = 100
 const largest_page = 100
 const largest_hearing = 20
-const password = "a long password"
-
-// Starts the server on the data in this folder, and waits until it says that it's ready.
-fn start(folder: Setting) -> exec.Child {
-  program = settings.program("PROGRAM") else panic("PROGRAM isn't set")
-  options = exec.Start {
-    output: :pipe,
-    error: :inherit,
-    overrides: exec.any_environment(),
-    settings: [
-      exec.EnvVar { name: "DATA", value: folder },
-      exec.EnvVar { name: "ADMIN_NAME", value: "council" },
-      exec.EnvVar { name: "ADMIN_PASSWORD", value: password },
-    ],
-  }
-
-  :started(server) = exec.start(program, options) else panic("the server didn't start")
-  if Exec.stream(server, :output)?.next() is none { panic("the server didn't start") }
-  server
-}
-
-fn check(holds: Bool, what: Str) {
-  if not holds { panic("expected that {what}") }
-}
-
-// Fails unless the server answers with a 2xx status. An empty reply is read as null.
-fn call(api: web.Client, method: Str, path: Url, body: Str = "") -> json.Doc {
-  reply = api.request(path, web.Request { method, body: :bytes("application/json", body) })
-  json.parse(if reply.body.is_empty() { "null".bytes } else { reply.body[..] })
-}
-
-fn sign_in(path: Url, form: Str) -> web.Client {
-  url = settings.url("URL") else panic("URL isn't set")
-  guest = web.Client { site: web.site(url) }
-  token = call(guest, "POST", path, form).at("token").text()
-  web.Client { ..guest, auth: web.bearer_from_secret(copy token, url) }
-}
-
-fn credentials(name: Str) -> json.Writer {
-  json.object().put("name", name).put("password", password)
-}
-
-fn join(name: Str, reads: List<Text> = ["cy", "en"]) -> web.Client {
-  sign_in("/join", credentials(name).put("reads", reads).finish())
-}
 
 // Each character is sent in its longest form, as an escaped pair.
 fn longest_body(language: Str, characters: Int) -> Text {
   `{"language":"` + language + `","text":"` + `\ud83d\udc09`.repeat(characters) + `"}`
-}
-
-fn readers_of(api: web.Client, id: Str) -> Int {
-  call(api, "GET", "/posts/{id}/reception").at("reception").at("readers").int()
 }
 
 // Returns the first post's id. `next_waiting` is the post that leads the queue beforehand.
