@@ -7,7 +7,7 @@ import web
 const password = "a long password"
 
 // Starts the server on the data in this folder, and waits until it says that it's ready.
-pub fn start(folder: Setting) -> exec.Child {
+pub fn start(folder: Setting, memory: Setting = "4G") -> exec.Child {
   program = settings.program("PROGRAM") else panic("PROGRAM isn't set")
   options = exec.Start {
     output: :pipe,
@@ -15,6 +15,7 @@ pub fn start(folder: Setting) -> exec.Child {
     overrides: exec.any_environment(),
     settings: [
       exec.EnvVar { name: "DATA", value: folder },
+      exec.EnvVar { name: "STET_MEMORY", value: memory },
       exec.EnvVar { name: "ADMIN_NAME", value: "council" },
       exec.EnvVar { name: "ADMIN_PASSWORD", value: password },
     ],
