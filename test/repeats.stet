@@ -2,6 +2,7 @@
 // has no limit on that.
 import exec
 import json
+import tasks
 import web
 import ./server { call, check, join, readers_of, start }
 
@@ -13,10 +14,13 @@ fn show(resident: web.Client, path: Url, key: Str) -> List<u8> {
   reply.body
 }
 
-// Returns the id of a new post of 4,000 letters.
+fn long_body(language: Str) -> Text {
+  json.object().put("language", language).put("text", "a".repeat(4_000)).finish()
+}
+
+// Returns the new post's id.
 fn write_long(author: web.Client, path: Url, language: Str) -> Text {
-  body = json.object().put("language", language).put("text", "a".repeat(4_000)).finish()
-  call(author, "POST", path, body).at("id").text()
+  call(author, "POST", path, long_body(language)).at("id").text()
 }
 
 fn check_hearing_after_much_reading() {
@@ -45,4 +49,70 @@ fn check_hearing_after_much_reading() {
   _ = exec.stop(server, :kill, 0s)
 }
 
-fn main() { check_hearing_after_much_reading() }
+data Answered { path: Url, key: Text, body: List<u8> }
+
+// Gives every /show route a new post to send, and calls each under a new key.
+fn show_everything(author: web.Client, resident: web.Client, round: Int) -> List<Answered> {
+  id = write_long(author, "/posts", "cy")
+  _ = write_long(author, "/posts/{id}/replies", "cy")
+  paths: List<Url> = [
+    "/show/hearing",
+    "/show/posts/{id}/hearing",
+    "/show/posts/{id}/replies",
+    "/show/posts/{id}?top_reply=true",
+    "/show/front-page?limit=100&top_reply=true",
+  ]
+
+  List.filled_by(paths.size, i => {
+    key = "{round}.{i}"
+    body = show(resident, paths[i], key)
+    check(body.size > 4_000, "{key} has a post")
+    Answered { path: paths[i], key, body }
+  })
+}
+
+fn check_repeats(resident: web.Client, answers: [Answered]) {
+  for first in answers {
+    check(show(resident, first.path, first.key) == first.body, "{first.key} gets the same answer")
+  }
+}
+
+// Takes up about a twentieth of the server's memory. Returns false if it has no room for that.
+fn use_memory(author: web.Client, thread: Str) -> Bool {
+  body = long_body("en")
+  statuses = tasks.map_index(2_500, max_tasks: 50, _ => {
+    post = web.Request { method: "POST", body: :bytes("application/json", body) }
+    author.send("/posts/{thread}/replies", post).status()
+  })
+
+  check(statuses.all(it => it == 201 or it == 507), "a post is only refused for lack of room")
+  not statuses.has(507)
+}
+
+// Whatever a server has answered, it can answer again, from when it's empty until it's full.
+fn check_every_route_as_memory_fills() {
+  var server = start("filling", memory: "256M")
+  (sian, huw) = (join("sian"), join("huw"))
+  writers = List.filled_by(6, i => join("writer{i}"))
+  thread = write_long(huw, "/posts", "en")
+
+  var answers = List<Answered>()
+  for round in 0..12 {
+    check(use_memory(writers[round % writers.size], thread), "it has room for 30,000 posts")
+    latest = show_everything(sian, huw, round)
+    check_repeats(huw, latest)
+    answers.append(latest)
+  }
+
+  check(not writers.all(writer => use_memory(writer, thread)), "it has no room for 45,000")
+  check_repeats(huw, answers)
+  _ = exec.stop(server, :kill, 0s)
+  server = start("filling", memory: "256M")
+  check_repeats(huw, answers)
+  _ = exec.stop(server, :kill, 0s)
+}
+
+fn main() {
+  check_every_route_as_memory_fills()
+  check_hearing_after_much_reading()
+}
