@@ -32,6 +32,8 @@ None.
 15. A top reply that I'm sent is the first of that post's replies, and counts just as it would if I
     had opened that version myself.
 16. Unless I ask for top replies, I'm sent none, and none is recorded as shown to me.
+17. Repeating a request under its key changes nothing and gets me the first answer, within the limits
+    that README.md gives.
 
 ## Other rules
 The owner has decided these, which SPEC.md left open:

@@ -10,13 +10,14 @@ and the open questions.
     ADMIN_NAME=council ADMIN_PASSWORD='choose a long password' tmp/main
 
 It listens on 127.0.0.1:8080 and saves its data in data/. `HOST`, `PORT` and `DATA` change those.
-All the data is also held in memory: 100,000 short posts and a million views took about 180 MB.
+All the data is also held in memory, apart from what's kept for retries: 100,000 short posts and a
+million views took about 180 MB. The store also sets aside up to 350 MB of the disk.
 
 **Anyone who can reach the service can join and fill it,** and nothing can be taken down. Once it's
 full, nobody can open the front page. So a council has to control who reaches it.
 
 Data from when authors counted is brought up to date before any request is served, which took 2 s
-for 100,000 posts. An earlier release can't open it afterwards, so take a backup first.
+for 100,000 posts. No earlier release can open the data once this one has, so take a backup first.
 
 Here Siân posts in Welsh, and then translates her post for Bob, who reads only English:
 
@@ -72,8 +73,24 @@ post may have 4,000 characters and a translation 8,000. Replies go 100 deep, and
 write 10,000 posts.
 
 Showing a page can lower its posts, so asking for it again may give others, and the later pages
-leave out both lots. A client that may retry should send an `idempotency-key` header, and repeat it.
-It then gets the first reply, or 409 if that ran to megabytes and was too large to keep.
+leave out both lots. So a client that may retry should send a key.
+
+## Retries
+
+Send an `idempotency-key` header with a write, and the same request and key if you retry. The repeat
+changes nothing and gets the first answer, however much others have read or written, and after a
+restart. Another request under that key gets 409 `key_reused`. These are the limits:
+- A key lasts 24 hours, and a request under it then runs afresh. An account may have 100,000 keys at
+  a time, and then gets 429 for a new one.
+- A request that was refused saved nothing under its key, so its repeat runs afresh.
+- An answer of over 1 MiB (1,048,576 bytes) isn't kept. Its repeat gets 409 `already_done`, though
+  its showings count. Ten posts with their top replies always fit.
+- Answers are kept on disk. One that's given while that has under 500 MB free may be lost in the
+  same way, if it's over 2,000 bytes with its headers.
+- If you've been dismissed as a translator since the first try, a repeat gets 409 `role_lowered`.
+- Keys don't cover signing in or out. A repeat of `/join` gets 409 `taken`, one of `/login` gets
+  another token, and one of `/logout` gets 401.
+- An overloaded server or a failing disk can give a repeat a 5xx, as it can any request. Try again.
 
 ## Top replies
 
@@ -152,7 +169,8 @@ These limits apply to all the proofs below:
   that code the right caller, post and options, and sends the result as JSON.
 - They don't cover the order of two posts with the same score, or of two that tie in a hearing or the
   queue and were posted at the same moment. That's only tested, as is paging through such ties.
-- They don't cover retries with an `idempotency-key`. REVIEWS.md has a bug in those.
+- They don't cover retries with an `idempotency-key`, which are only tested. test/repeats.stet
+  repeats every `/show` route on the built server as its memory fills.
 
 Proved of every change, whichever route makes it:
 - A post's readers and votes move exactly as its residents' views do. A resident has one view for
@@ -247,7 +265,8 @@ Proved of privacy, apart from what the totals show, such as a post's numbers of 
 
 Checked on every write, which is refused if it fails: only a translator translates or corrects a
 language, a correction leaves no showing in the old one, no showing still counts in a language that
-its resident has dropped, and nobody has over 10,000 posts.
+its resident has dropped, nobody else changes an answer that's kept for you until it expires, and
+nobody has over 10,000 posts.
 
 Also only tested: who may call each route, and requests that race or meet a crash, even partway
 through dropping a language. Generated sequences of requests are compared with a plain model, which

@@ -3,6 +3,7 @@
 import json { Json }
 import server/http { Request, Response, SignedIn }
 import server/verbs { Verbs }
+import ./answers
 import ./queue
 import ./ranking { Count }
 import ./ranks
@@ -333,14 +334,14 @@ fn hold(edit state: State, resident_id: Str, parent: Text, wanted: Wanted, now: 
 }
 
 fn offer_threads(caller: SignedIn<Text>, request: Request, wanted: Wanted) -> Response {
-  database.write(request, caller, (state, tx) => {
-    http.json_of(200, hold(edit state, tx.user_id, front_page, wanted, tx.now))
+  answers.write(request, caller, (state, tx) => {
+    hold(edit state, tx.user_id, front_page, wanted, tx.now)
   })
 }
 
 fn offer_replies(caller: SignedIn<Text>, request: Request, id: Text, wanted: Wanted) -> Response {
-  database.write(request, caller, (state, tx) => {
+  answers.write(request, caller, (state, tx) => {
     _ = state.post(id)
-    http.json_of(200, hold(edit state, tx.user_id, id, wanted, tx.now))
+    hold(edit state, tx.user_id, id, wanted, tx.now)
   })
 }

@@ -4,6 +4,7 @@ import json { Json }
 import server/http { Request, Response, SignedIn }
 import server/saved_state { Tx }
 import server/verbs { Verbs }
+import ./answers
 import ./languages { Language }
 import ./ranking
 import ./ranks { crowd_out, is_in_list, is_in_order, key_of, Rank }
@@ -247,14 +248,12 @@ inline fn show_page(edit state: State, tx: Tx, parent: Text, wanted: Wanted) -> 
 }
 
 fn show_front_page(caller: SignedIn<Text>, request: Request, wanted: Wanted) -> Response {
-  database.write(request, caller, (state, tx) => {
-    http.json_of(200, show_page(edit state, tx, front_page, wanted))
-  })
+  answers.write(request, caller, (state, tx) => show_page(edit state, tx, front_page, wanted))
 }
 
 fn show_replies(caller: SignedIn<Text>, request: Request, id: Text, wanted: Wanted) -> Response {
-  database.write(request, caller, (state, tx) => {
+  answers.write(request, caller, (state, tx) => {
     _ = state.post(id)
-    http.json_of(200, show_page(edit state, tx, id, wanted))
+    show_page(edit state, tx, id, wanted)
   })
 }

@@ -10,7 +10,9 @@ import server/config
 import server/http
 import server/members
 import server/saved_state
+import server/saved_state_disk
 import ./accounts
+import ./answers
 import ./correcting
 import ./hearing
 import ./posting
@@ -37,6 +39,7 @@ fn add_routes(edit router: http.Router<Text>) {
   translating.add_routes(edit router)
   correcting.add_routes(edit router)
   queue.add_routes(edit router)
+  answers.add_expiry(edit router)
   router.health("/healthz", () => true)
 }
 
@@ -61,7 +64,10 @@ pub fn serve(batch: reading.Batch) {
 
   // Check the settings first, since opening the data may upgrade it, and that can't be undone.
   http_config.validate(host)
-  store = database.open()
+  store = saved_state_disk.open(database, saved_state.Options {
+    idempotency_key_ttl: answers.key_lifetime,
+  })
+
   operator = store.operator()
   with saved_state.Store = take store, settings.Given = settings.give(batch) {
     upgrading.leave_out_authors(operator)

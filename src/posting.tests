@@ -1,4 +1,5 @@
-import server/scenarios { kill, start, stored_rows }
+import server/scenarios { kill, start }
+import server/scenarios_disk { disk_store_rows }
 import ./helpers { post_body, sign_up, with_server, write_post, write_reply }
 
 with scenarios
@@ -12,7 +13,7 @@ test "a post is saved once for each idempotency key, and survives a crash" {
 
     kill()
     start([])
-    expect stored_rows("posts").size == 1 and stored_rows("originals").size == 1
+    expect disk_store_rows("posts").size == 1 and disk_store_rows("originals").size == 1
   })
 }
 

@@ -4,6 +4,7 @@ import format { Flat }
 import json { Json }
 import server/http { Request, Response, SignedIn }
 import server/verbs { Verbs }
+import ./answers
 import ./languages { Language, Languages }
 import ./ranking
 import ./state { database, Post, State }
@@ -366,9 +367,7 @@ fn open(edit state: State, resident_id: Str, id: Text, asked: Asked, now: Moment
 }
 
 fn show_post(caller: SignedIn<Text>, request: Request, id: Text, asked: Asked) -> Response {
-  database.write(request, caller, (state, tx) => {
-    http.json_of(200, open(edit state, tx.user_id, id, asked, tx.now))
-  })
+  answers.write(request, caller, (state, tx) => open(edit state, tx.user_id, id, asked, tx.now))
 }
 
 pub data OwnView is Json { cy: Showing, en: Showing, voted: Bool }

@@ -83,6 +83,15 @@ pub ViewIndexes is store.Indexes<(Text, Text), View> {
   }
 }
 
+// What a /show route answered, as JSON.
+pub data Answer { body: Text, expires: Moment }
+
+pub data AnswerIndexes { expires: store.Due }
+
+pub AnswerIndexes is store.Indexes<(Text, Text), Answer> {
+  fn add_keys(edit self, _id: (Text, Text), answer: Answer) { @expires.add(answer.expires) }
+}
+
 pub type State {
   // by member id
   pub residents: store.Table<Text, Resident, store.InMemory, ResidentIndexes> = store.Table(),
@@ -92,6 +101,8 @@ pub type State {
   // by member id and post id
   pub views: store.Table<(Text, Text), View, store.InMemory, ViewIndexes> = store.Table(),
   pub last_visits: store.Table<Text, u32> = store.Table(),  // by member id
+  // by member id and the hash of an idempotency key
+  pub answers: store.Table<(Text, Text), Answer, store.OnDisk, AnswerIndexes> = store.Table(),
 }
 
 pub State is store.Tables
@@ -105,7 +116,7 @@ pub State is saved_state.Stored {
   // Those with a `proved require` are also proved for every route.
   fn rules(before: State, after: State, edit tx: Tx) {
     // A new table won't compile until it's listed here.
-    State { residents, posts, originals, translations, views, last_visits } = after
+    State { residents, posts, originals, translations, views, last_visits, answers } = after
 
     own_languages = residents.all_changes(before.residents, (id, _, _) => id == tx.user_id)
     kept_own_languages =
@@ -264,6 +275,15 @@ pub State is saved_state.Stored {
 
     kept_visits_count_up = tx.keeps_rule("a resident's own visits count up", visits_count_up)
     proved require kept_visits_count_up
+
+    own_answers = answers.all_changes(before.answers, ((resident_id, _), was, next) => {
+      resident_id == tx.user_id or (next is none and was is some(kept) and kept.expires <= tx.now)
+    })
+
+    tx.guard_rule(
+      "only a resident's own request changes an answer that's kept for them",
+      own_answers,
+    )
 
     // A request may break this rule, and gets 409 with its message.
     tx.guard_rule(

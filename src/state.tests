@@ -221,3 +221,18 @@ test "a resident's own visits count up" {
   expect broken_rule("ann", state => state.last_visits.put("ann", 1)) == rule
   expect broken_rule("ann", state => state.last_visits.remove("ann")) == rule
 }
+
+test "only a resident's own request changes an answer that's kept for them" {
+  rule = "only a resident's own request changes an answer that's kept for them"
+  live: (Text, Text) = ("ann", "live")
+  lapsed: (Text, Text) = ("ann", "lapsed")
+  answer = Answer { body: "[]", expires: Moment.epoch() + 1s }
+  var kept = forum()
+  kept.answers.put(live, answer)
+  kept.answers.put(lapsed, Answer { ..answer, expires: Moment.epoch() })
+
+  expect broken_rule_in(kept, "ann", state => state.answers.put(lapsed, answer)) is none
+  expect broken_rule_in(kept, "", state => state.answers.remove(lapsed)) is none
+  expect broken_rule_in(kept, "bo", state => state.answers.put(lapsed, answer)) == rule
+  expect broken_rule_in(kept, "", state => state.answers.remove(live)) == rule
+}

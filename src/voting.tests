@@ -1,5 +1,6 @@
 import tasks
-import server/scenarios { stored_rows }
+import server/scenarios
+import server/scenarios_disk { disk_store_rows }
 import ./helpers {
   appoint_translator, counts_of, each_text, is_refused, open_post, own_view, put_translation,
   read_and_vote, sign_up, sign_up_author, vote_for, with_server, write_post,
@@ -68,9 +69,9 @@ test "an author's taking a vote back changes nothing, whether or not they've bee
     read_and_vote(sign_up("ann", [:cy]), id)
     if is_shown { _ = open_post(sian, id) }
 
-    before = stored_rows("posts") + stored_rows("views")
+    before = disk_store_rows("posts") + disk_store_rows("views")
     expect sian.delete("/posts/{id}/vote").status() == 204
-    expect stored_rows("posts") + stored_rows("views") == before
+    expect disk_store_rows("posts") + disk_store_rows("views") == before
   })
 }
 
