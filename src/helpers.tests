@@ -99,3 +99,7 @@ pub fn put_translation(translator: TestClient, id: Str, language: Language, text
 pub fn correct_post(translator: TestClient, id: Str, language: Language) -> Reply {
   translator.put("/posts/{id}/language", json.object().put("language", language).finish())
 }
+
+pub fn withdraw_translation(translator: TestClient, id: Str) -> Reply {
+  translator.delete("/posts/{id}/translation")
+}
