@@ -4,7 +4,8 @@ import json
 import server/scenarios { Reply, TestClient, kill, move_clock, start }
 import ./helpers {
   appoint_translator, correct_post, own_view, counts_of, each_text, hearing_status, is_refused,
-  put_translation, sign_up, state_languages, vote_for, with_server, write_post, write_reply,
+  put_translation, sign_up, state_languages, vote_for, with_server, withdraw_translation,
+  write_post, write_reply,
 }
 import ./languages { Language }
 
@@ -27,6 +28,7 @@ type Action =
   | read_and_vote(Who, Which)
   | withdraw(Who, Which)
   | translate(Which)
+  | withdraw_translation(Which)
   | correct(Which, Language)
   | work_on_queue(Limit, Which)  // reads its next page, and translates up to this many of the posts
   | restate(Who, Reads)
@@ -276,6 +278,14 @@ fn Model.translate(edit self, post: Int) {
   @posts[post].is_translated = true
 }
 
+fn Model.withdraw_translation(edit self, post: Int) {
+  expect withdraw_translation(@translator, @posts[post].id).status() == 204
+  @posts[post].is_translated = false
+  original = @posts[post].language
+  @shown.retain(it => it.post != post or it.language == original)
+  @understood.retain(it => it.post != post or it.language == original)
+}
+
 fn Model.correct(edit self, post: Int, language: Language) {
   reply = correct_post(@translator, @posts[post].id, language)
   if language != @posts[post].language and @posts[post].is_translated {
@@ -372,6 +382,7 @@ fn Model.act(edit self, action: Action) {
       @votes.retain(it => it != (who, which % count))
     }
     :translate(which) => @translate(which % count)
+    :withdraw_translation(which) => @withdraw_translation(which % count)
     :correct(which, language) => @correct(which % count, language)
     :work_on_queue(limit, most) => {
       page = @read_queue(limit)
@@ -561,5 +572,20 @@ test "the server agrees with the model where everyone asks for top replies, and 
 
   for who in 0..=2 { opening.push(:toggle_top_replies(who)) }
   opening.append([:browse(1, none, 1), :browse(0, 0, 1)])
+  check_against_model(opening, actions)
+}
+
+// A withdrawal only has work to do on a post whose translation has been shown.
+test "the server agrees with the model where translations that have been read are withdrawn" (
+  actions: Actions,
+) {
+  set_time_limit(120s)
+  var opening: List<Action> = [:write(:cy, none), :write(:en, 2), :write(:cy, 1), :open(1, 0, none)]
+  for post in 0..3 {
+    opening.append([:translate(post), :open(2, post, :cy), :open(2, post, :en)])
+  }
+
+  for who in 0..=2 { opening.push(:browse(who, none, 2)) }
+  opening.append([:vote(0, 1), :read_and_vote(1, 0), :withdraw_translation(1)])
   check_against_model(opening, actions)
 }
