@@ -10,14 +10,14 @@ None.
    however often.
 3. I can only vote for a post that I was shown in a language that I read, and nobody else can
    change my languages, views or votes, except that correcting a post's language moves my showing
-   of it to that language.
+   of it to that language, and withdrawing a translation forgets my showing of that.
 4. Posts with the same counts and age score the same, in Welsh or in English.
 5. A post's estimate is cautious: it's never above the share of its readers who approve, and a vote
    never lowers it.
 6. Translating my post never changes my words, its age or its counts, and only a translator can do it.
 7. The translators' queue leaves out no untranslated post, leads with those that the most residents
    are likely to be glad of, and gives each with everything that it answers.
-8. A post's language only changes when a translator corrects it, before it has a translation. It
+8. A post's language only changes when a translator corrects it, while it has no translation. It
    keeps its id, words, author, age and replies.
 9. Correcting a post's language never changes a vote or adds a reader, and leaves nobody counting
    against the post who doesn't read its language.
@@ -34,6 +34,8 @@ None.
 16. Unless I ask for top replies, I'm sent none, and none is recorded as shown to me.
 17. Repeating a request under its key changes nothing and gets me the first answer, within the limits
     that README.md gives.
+18. Withdrawing a translation never changes a vote or adds a reader, and leaves nobody counting
+    against the post who was shown only that translation.
 
 ## Other rules
 The owner has decided these, which SPEC.md left open:
@@ -73,6 +75,8 @@ The owner has decided these, which SPEC.md left open:
 
 These are the program's own choices:
 - A correction moves the author's own showing in `you` by the same rule, though it never counts.
+- A withdrawal also forgets the author's showing of the translation. It doesn't make a list that's
+  being paged send the post again, and nothing records who did it.
 - A post's age runs from when its original was posted, in whole seconds of the server's clock.
 - Of two posts with the same score, the newer comes first.
 - A shown post's `reception` is as it stood just before that showing was counted.
@@ -83,7 +87,7 @@ These are the program's own choices:
 - Paging through the queue gives each untranslated post once, whatever is translated meanwhile and
   whoever joins. Until they start again, a translator misses a post that's written or rises ahead of
   their place, and may be sent one again if it has fallen. A post whose language is corrected takes
-  a new place, so it too may be missed or sent again.
+  a new place, so it too may be missed or sent again, as may one whose translation is withdrawn.
 - In a hearing, posts that tie and were posted at the same moment come in the order of their ids.
 - A hearing ignores `?language=` and `?from=` even if a list would refuse their values.
 - `?top_reply=` also takes `1`, `yes` and `on` for true, and `0`, `no` and `off` for false, in either
@@ -99,4 +103,5 @@ These are the program's own choices:
 - The admin may translate too, and is a resident only once they've stated their languages.
 - If the server stops or its disk fails while a resident drops a language, they may keep it though
   some of their showings in it have stopped counting. Sending the request again finishes the job.
-- Nobody is sent another resident's languages, views or votes, apart from the totals.
+- Nobody is sent another resident's languages, views or votes, apart from the totals. The fall in a
+  post's readers at a withdrawal is such a total: it says how many had only read the translation.

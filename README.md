@@ -60,6 +60,7 @@ A language is `cy` or `en`. Every route but `/join`, `/login` and `/healthz` nee
 | `PUT`, `DELETE /posts/:id/vote` | | Approves of someone else's post, or takes that back |
 | `GET /translation-queue` | | For translators: what to translate next, each with its `context` |
 | `PUT /posts/:id/translation` | `language`, `text` | For translators: adds or corrects the other version |
+| `DELETE /posts/:id/translation` | | For translators: withdraws the other version, if there is one |
 | `PUT /posts/:id/language` | `language` | For translators: corrects the language of an untranslated post |
 | `PUT`, `DELETE /translators/:name` | | For the admin: appoints or dismisses a translator |
 
@@ -148,6 +149,13 @@ since then still counts. A showing that didn't count doesn't start to, until the
 A correction is saved all at once, and other writes wait for it. That took 0.06 s for a post that
 10,000 residents had been shown, and 3.5 s for 400,000. With 800,000 it was refused with 413.
 
+## Withdrawing a translation
+
+Replacing a translation keeps the post's counts. If it should never have counted, as when it's in the
+wrong language, any translator can withdraw it. The post is then back in the queue, and may be
+corrected or translated afresh. Every showing of the withdrawn version becomes `unseen`, and stops
+counting. Showings of the original stand. So do votes, and a voter is a reader while their vote does.
+
 ## The ranking
 
 - `readers` are the residents who were shown either version in a language that they read, and
@@ -178,9 +186,10 @@ Proved of every change, whichever route makes it:
   author a reader or a voter of their own post.
 - A showing only starts to count in a language that its resident reads.
 - Only a post's reader can vote for it, and nobody can change another's languages or votes. Another's
-  view only changes along with its post's language, and then only by having its showing moved.
-- A post's original words, author and time of posting never change, and nor does its language once
-  it's translated. A translation can be replaced.
+  view only changes by having its showing moved along with its post's language, or by forgetting a
+  translation as that's withdrawn.
+- A post's original words, author and time of posting never change, and nor does its language
+  while it's translated. A translation can be replaced or withdrawn.
 
 Proved of showings, votes and scores:
 - Showing you a post in a language that you don't read changes no post's counts.
@@ -196,9 +205,8 @@ Proved of showings, votes and scores:
 - `approval` is the Wilson bound to a millionth, and is never above the share of readers who voted.
   A vote never lowers it, and a reader who doesn't vote never raises it.
 - Only tested: that you get the version that `?language=` asks for, and otherwise the original if
-  you read both. The same goes for a shown post's `author` and number of `replies`, for what
-  `GET /posts/:id/reception` reports, and for a `/show` request not being wrongly refused.
-- A shown post's `voted` is neither proved nor tested.
+  you read both. The same goes for a shown post's `author`, `voted` and number of `replies`, for
+  what `GET /posts/:id/reception` reports, and for a `/show` request not being wrongly refused.
 
 Proved of correcting a post's language:
 - It's accepted just when the translator reads both languages, and the post exists and is either
@@ -263,10 +271,10 @@ Proved of privacy, apart from what the totals show, such as a post's numbers of 
 - Nothing checks whether the time that a request takes gives a secret away. In a small forum, the
   totals themselves may.
 
-Checked on every write, which is refused if it fails: only a translator translates or corrects a
-language, a correction leaves no showing in the old one, no showing still counts in a language that
-its resident has dropped, nobody else changes an answer that's kept for you until it expires, and
-nobody has over 10,000 posts.
+Checked on every write, which is refused if it fails: only a translator translates, withdraws a
+translation or corrects a language, a correction leaves no showing in the old language, a withdrawal
+leaves none of its translation, no showing still counts in a language that its resident has dropped,
+nobody else changes an answer that's kept for you until it expires, and nobody has over 10,000 posts.
 
 Also only tested: who may call each route, and requests that race or meet a crash, even partway
 through dropping a language. Generated sequences of requests are compared with a plain model, which

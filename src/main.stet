@@ -26,6 +26,7 @@ import ./queue
 import ./state { database }
 import ./translating
 import ./upgrading
+import ./withdrawing
 
 fn add_routes(edit router: http.Router<Text>) {
   accounts.add_routes(edit router)
@@ -37,6 +38,7 @@ fn add_routes(edit router: http.Router<Text>) {
   reading.add_routes(edit router)
   roles.add_routes(edit router)
   translating.add_routes(edit router)
+  withdrawing.add_routes(edit router)
   correcting.add_routes(edit router)
   queue.add_routes(edit router)
   answers.add_expiry(edit router)

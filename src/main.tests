@@ -18,6 +18,7 @@ fn set_up_resident(name: Str) -> Customer {
   for path in ["/show/hearing", "/show/posts/{id}/hearing"] { _ = translator.post(path, "") }
   _ = open_post(translator, reply)
   _ = helpers.correct_post(translator, reply, :en)
+  _ = helpers.withdraw_translation(translator, liked)
   _ = translator.get("/translation-queue?from=_")
   helpers.state_languages(resident, [:en, :cy])
   Customer {

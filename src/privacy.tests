@@ -79,15 +79,38 @@ test "nobody else can tell which of two residents was sent a top reply" {
   })
 }
 
-test "nobody else can tell which version a resident read" {
-  two_worlds.run(with_server, worlds => {
+fn read_version(resident: TestClient, id: Str, language: Str) -> Reply {
+  resident.post("/show/posts/{id}?language={language}", "")
+}
+
+// A withdrawal lowers the total of readers by those who only read the translation.
+test "nobody else can tell which version a resident read, short of withdrawing one" {
+  two_worlds.run(with_server, except: ["DELETE /posts/:id/translation"], worlds => {
     Forum { bo, outsiders, thread, .. } = forum()
     expect helpers.put_translation(outsiders[1], thread, :en, "Good morning").status() == 204
     _ = worlds.secretly_either(
       bo,
       outsiders,
-      () => bo.post("/show/posts/{thread}?language=cy", ""),
-      () => bo.post("/show/posts/{thread}?language=en", ""),
+      () => read_version(bo, thread, "cy"),
+      () => read_version(bo, thread, "en"),
+    )
+  })
+}
+
+fn split_versions(id: Str, welsh_reader: TestClient, english_reader: TestClient) -> Reply {
+  _ = read_version(welsh_reader, id, "cy")
+  read_version(english_reader, id, "en")
+}
+
+test "nobody else can tell which of two residents read the translation, even by withdrawing it" {
+  two_worlds.run(with_server, worlds => {
+    Forum { bo, cai, outsiders, thread } = forum()
+    expect helpers.put_translation(outsiders[1], thread, :en, "Good morning").status() == 204
+    _ = worlds.secretly_either(
+      bo,
+      outsiders,
+      () => split_versions(thread, bo, cai),
+      () => split_versions(thread, cai, bo),
     )
   })
 }

@@ -177,22 +177,28 @@ pub State is saved_state.Stored {
     proved require kept_words_are_fixed
 
     by_translator = translations.all_changes(before.translations, (_, _, next) => {
-      tx.role >= roles.translator and next?.translator == tx.user_id
+      tx.role >= roles.translator and (next is none or next?.translator == tx.user_id)
     })
 
     tx.guard_rule("only a translator translates, under their own name", by_translator)
 
     marks_are_true = posts.all_changes(before.posts, (id, was, next) => {
       (was?.is_translated else false) == next?.is_translated
-        or (next?.is_translated == true and translations.has(id))
+        or next?.is_translated == translations.has(id)
     })
       and translations.all_changes(
         before.translations,
-        (id, _, _) => posts.get(id)?.is_translated == true,
+        (id, _, next) => posts.get(id)?.is_translated == (next is not none),
       )
     kept_marks_are_true =
       tx.keeps_rule("a post is marked as translated when it has a translation", marks_are_true)
     proved require kept_marks_are_true
+
+    showings_go_too = posts.all_changes(before.posts, (id, _, _) => {
+      after.has_no_showings(id, withdrawn_language(before, after, id) else return true)
+    })
+
+    tx.guard_rule("a withdrawal leaves no showing of its translation", showings_go_too)
 
     // The rules on views make a post's counts the numbers of different residents who read it, and
     // who voted for it.
@@ -201,11 +207,14 @@ pub State is saved_state.Stored {
         and (resident_id == tx.user_id
           or (corrected_language(before, after, post_id) is some(language)
             and was is some(earlier)
-            and next == earlier.corrected_to(language, after.can_read(resident_id, language))))
+            and next == earlier.corrected_to(language, after.can_read(resident_id, language)))
+          or (withdrawn_language(before, after, post_id) is some(withdrawn)
+            and was is some(shown)
+            and next == shown.with_showing(withdrawn, :unseen)))
     })
 
     kept_own_views = tx.keeps_rule(
-      "a resident has one view of a post, which only they or a correction can change",
+      "a resident has one view of a post, which only they, a correction or a withdrawal can change",
       own_views,
     )
     proved require kept_own_views
@@ -298,6 +307,12 @@ pub State is saved_state.Stored {
 fn corrected_language(before: State, after: State, post_id: Str) -> Language? {
   (was, next) = (try before.posts.get(post_id), try after.posts.get(post_id))
   if next.language != was.language { next.language } else { none }
+}
+
+// Returns the language of a post's translation, if this change has withdrawn it.
+fn withdrawn_language(before: State, after: State, post_id: Str) -> Language? {
+  (was, next) = (try before.posts.get(post_id), try after.posts.get(post_id))
+  if was.is_translated and not next.is_translated { was.language.other() } else { none }
 }
 
 fn State.has_no_showings(self, post_id: Str, language: Language) -> Bool {

@@ -65,8 +65,9 @@ fn put_view(edit state: State, resident_id: Str, view: View, counts: Counts) {
   state.posts.put("p", Post { ..post_by("cai"), counts })
 }
 
-test "a resident has one view of a post, which only they or a correction can change" {
-  rule = "a resident has one view of a post, which only they or a correction can change"
+test "a resident has one view of a post, which only they, a correction or a withdrawal can change" {
+  rule =
+    "a resident has one view of a post, which only they, a correction or a withdrawal can change"
   (view, counts) = (View { post: "p", cy: :readable }, Counts { readers: 1 })
   expect broken_rule("ann", state => put_view(edit state, "ann", view, counts)) is none
   expect broken_rule("bo", state => put_view(edit state, "ann", view, counts)) == rule
@@ -194,7 +195,8 @@ test "a correction leaves no showing in the wrong language" {
 }
 
 test "a correction moves the showings of its post, and does nothing else to a view" {
-  rule = "a resident has one view of a post, which only they or a correction can change"
+  rule =
+    "a resident has one view of a post, which only they, a correction or a withdrawal can change"
   moved = View { post: "p", en: :unreadable }
   listings = moved.listings.adding(PageOfVisit { visit: 1, page: 0 })
   (view, is_corrected, expected) = each<(View, Bool, Str?)>(
@@ -212,6 +214,50 @@ test "a correction moves the showings of its post, and does nothing else to a vi
   })
 
   expect broken == expected
+}
+
+// Bo has been shown Tom's translation.
+fn read_by_bo() -> State {
+  var state = forum()
+  translate(edit state, "tom")
+  state.edit_view("bo", "p", view => View { ..view, en: :readable }) catch _ { panic("it's there") }
+  state
+}
+
+fn withdraw(edit state: State, bos_view: View) {
+  state.translations.remove("p")
+  put_view(edit state, "bo", bos_view, Counts {
+    readers: bos_view.readers(),
+    votes: bos_view.votes(),
+  })
+}
+
+test "only a translator withdraws a translation, and its post is then marked as untranslated" {
+  expect broken_rule_in(read_by_bo(), "bo", state => withdraw(edit state, View { post: "p" }))
+    == "only a translator translates, under their own name"
+
+  rule = "a post is marked as translated when it has a translation"
+  expect broken_rule_in(read_by_bo(), "tom", state => state.translations.remove("p")) == rule
+  unmarked = broken_rule_in(read_by_bo(), "tom", state => {
+    put_view(edit state, "bo", View { post: "p" }, Counts {})
+  })
+
+  expect unmarked == rule
+}
+
+test "a withdrawal forgets the showings of its translation, and does nothing else to a view" {
+  left = "a withdrawal leaves no showing of its translation"
+  changed =
+    "a resident has one view of a post, which only they, a correction or a withdrawal can change"
+  (view, expected) = each<(View, Str?)>(
+    (View { post: "p" }, none),
+    (View { post: "p", en: :readable }, left),
+    (View { post: "p", en: :unreadable }, left),
+    (View { post: "p", cy: :unreadable }, changed),
+    (View { post: "p", has_voted: true }, changed),
+  )
+
+  expect broken_rule_in(read_by_bo(), "tom", state => withdraw(edit state, view)) == expected
 }
 
 test "a resident's own visits count up" {

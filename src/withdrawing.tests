@@ -1,4 +1,5 @@
-import server/scenarios { TestClient, anonymous, kill, start }
+import tasks
+import server/scenarios { TestClient, anonymous, kill, start, wait }
 import server/scenarios_disk { disk_store_rows }
 import ./helpers {
   appoint_translator, correct_post, counts_of, each_text, is_refused, open_post, own_view,
@@ -96,5 +97,62 @@ test "a withdrawal is refused as a correction is, and changes nothing if there's
     state_languages(council, [:cy, :en])
     expect withdraw_translation(council, a).status() == 204
     expect open_post(huw, a).json_at("is_translated") == "false"
+  })
+}
+
+test "a withdrawal keeps the original's showings, and a list that's being paged doesn't repeat it" {
+  with_server(() => {
+    (sian, bob, tom) = (sign_up_author(), sign_up("bob", [:en]), appoint_translator("tom"))
+    (older, id) = (write_post(sian, :en, "Hello"), write_post(sian, :cy, "Bore da"))
+    _ = open_post(bob, id)
+    _ = put_translation(tom, id, :en, "Bore da")
+    read_and_vote(tom, id)
+    for resident in [sian, tom] { _ = resident.post("/show/posts/{id}?language=en", "") }
+    next = bob.post("/show/front-page?limit=1", "").text_at("next")
+
+    expect withdraw_translation(tom, id).status() == 204 and counts_of(tom, id) == (1, 1)
+    expect own_view(sian, id) == unseen
+    expect own_view(bob, id) == `{"cy":"unreadable","en":"unseen","voted":false}`
+    expect own_view(tom, id) == `{"cy":"readable","en":"unseen","voted":true}`
+
+    _ = tom.delete("/posts/{id}/vote")  // It falls below his place.
+    expect each_text(bob.post("/show/front-page?from={next}", ""), "posts", "id") == [older]
+  })
+}
+
+test "showings and votes that race with a withdrawal leave the counts true" {
+  set_time_limit(120s)
+  with_server(() => {
+    (bob, eve, tom) = (sign_up("bob", [:en]), sign_up("eve", [:en]), appoint_translator("tom"))
+    id = write_post(sign_up_author(), :cy, "Bore da")
+    _ = put_translation(tom, id, :en, "Bore da")
+    _ = open_post(bob, id)
+    statuses = simulate(only: [], () => tasks.map_index(4, i => match i {
+      0 | 1 => withdraw_translation(tom, id).status()
+      2 => open_post(eve, id).status()
+      else => vote_for(bob, id).status()
+    }))
+
+    expect statuses[..3] == [204, 204, 200]
+    expect (statuses[3], counts_of(tom, id)) is (204, (1, 1)) | (409, (0, 0))
+    for resident in [bob, eve] { expect own_view(resident, id).contains(`"en":"unseen"`) }
+  })
+}
+
+test "whatever fails, a withdrawal is saved whole or not at all, and is kept once acknowledged" {
+  set_time_limit(120s)
+  with_server(() => {
+    (bob, eve, tom) = (sign_up("bob", [:en]), sign_up("eve", [:en]), appoint_translator("tom"))
+    id = write_post(sign_up_author(), :cy, "Bore da")
+    _ = put_translation(tom, id, :en, "Bore da")
+    for resident in [bob, eve] { _ = open_post(resident, id) }
+    reply = simulate(() => withdraw_translation(tom, id))
+
+    wait(10s)  // If the connection broke, the server may still be at work.
+    is_withdrawn = queued(tom, "post.id") == [id]
+    if reply.end is :status(204) { expect is_withdrawn }
+    expect counts_of(tom, id) == if is_withdrawn { (0, 0) } else { (2, 0) }
+    expect (own_view(bob, id) == unseen) == is_withdrawn
+    expect withdraw_translation(tom, id).status() == 204 and counts_of(tom, id) == (0, 0)
   })
 }
