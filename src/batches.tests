@@ -2,7 +2,8 @@
 import tasks
 import server/scenarios { Reply, TestClient, kill, set_disk_fault, start, wait }
 import ./helpers {
-  counts_of, read_and_vote, sign_up, sign_up_author, state_languages, vote_for, write_post,
+  counts_of, is_refused, read_and_vote, sign_up, sign_up_author, state_languages, vote_for,
+  write_post,
 }
 import ./main as forum
 import ./reading
@@ -123,15 +124,23 @@ test "taking a language up again while it's being dropped brings no showing back
   })
 }
 
-test "a repeated idempotency key doesn't leave the last batch undone" {
+fn History.with_key(self) -> History {
+  History { ..self, bo: @bo.with_header("idempotency-key", "k") }
+}
+
+test "once a language has been dropped, neither a repeat nor another body under its key drops one" {
   scenarios.run(main, () => {
     past = history()
-    with_key = History { ..past, bo: past.bo.with_header("idempotency-key", "k") }
-    expect with_key.drop_welsh().status() == 204
+    expect past.with_key().drop_welsh().status() == 204
     state_languages(past.bo, [:cy, :en])
     _ = browse(past.bo)
 
-    expect with_key.drop_welsh().status() == 204
-    expect not past.reads_welsh() and past.still_counting() == 0
+    expect past.with_key().drop_welsh().status() == 204
+    expect is_refused(
+      past.with_key().bo.put("/me/languages", `{"reads":["cy"]}`),
+      409,
+      "key_reused",
+    )
+    expect past.reads_welsh() and past.still_counting() == past.welsh.size
   })
 }

@@ -1,10 +1,10 @@
-// Repeats requests under their idempotency keys, on a built server that's short of memory. A scene
-// has no limit on that.
+// Repeats requests under their idempotency keys, on the built server. Only that has a limit on its
+// memory, or is quick enough for a long history.
 import exec
 import json
 import tasks
 import web
-import ./server { call, check, join, readers_of, start }
+import ./server { call, check, join, read_everything, readers_of, start }
 
 // Returns the answer's bytes, and fails unless it's a 200.
 fn show(resident: web.Client, path: Url, key: Str) -> List<u8> {
@@ -112,7 +112,36 @@ fn check_every_route_as_memory_fills() {
   _ = exec.stop(server, :kill, 0s)
 }
 
+fn set_languages(resident: web.Client, reads: List<Text>, key: Str) -> web.SendResult {
+  body = json.object().put("reads", reads).finish()
+  resident.send("/me/languages", web.Request {
+    method: "PUT",
+    headers: [("idempotency-key", key)],
+    body: :bytes("application/json", body),
+  })
+}
+
+// The history is longer than one change would correct.
+fn check_late_change_of_languages() {
+  server = start("languages")
+  (huw, bob) = (join("huw"), join("bob", ["en"]))
+  check(set_languages(huw, ["cy"], "l").status() == 204, "he drops English")
+  _ = call(huw, "PUT", "/me/languages", `{"reads":["cy","en"]}`)
+  _ = tasks.map_index(1_500, max_tasks: 50, _ => {
+    call(bob, "POST", "/posts", `{"language":"en","text":"Hello"}`)
+  })
+
+  ids = read_everything(huw)
+  check(set_languages(huw, ["cy"], "l").status() == 204, "his repeat is accepted")
+  :response(other) = set_languages(huw, ["en"], "l") else panic("the server didn't answer")
+  check(other.status == 409 and other.body.contains("key_reused"), "another body is refused")
+  check(call(huw, "GET", "/me").at("reads").json() == `["cy","en"]`, "he still reads both")
+  check(ids.size == 1_500 and ids.all(id => readers_of(huw, id) == 1), "he's still their reader")
+  _ = exec.stop(server, :kill, 0s)
+}
+
 fn main() {
+  check_late_change_of_languages()
   check_every_route_as_memory_fills()
   check_hearing_after_much_reading()
 }

@@ -7,7 +7,7 @@ import json
 import tasks
 import unix
 import web
-import ./server { call, check, credentials, join, readers_of, sign_in, start }
+import ./server { call, check, credentials, join, read_everything, readers_of, sign_in, start }
 
 const most_posts = 10_000
 const deepest_reply = 100
@@ -53,16 +53,6 @@ fn write_most_posts(author: web.Client) {
       _ = call(author, "POST", "/posts", `{"language":"cy","text":"Bore da"}`)
     }
   })
-}
-
-// Returns the ids on every page of the front page.
-fn read_everything(reader: web.Client) -> List<Text> {
-  var ids = List<Text>(), from = ""
-  loop {
-    page = call(reader, "POST", "/show/front-page?limit={largest_page}&from={from}")
-    for post in page.at("posts").items() { ids.push(post.at("id").text()) }
-    from = page.at("next").opt_text() else return ids
-  }
 }
 
 // Returns the ids on every page of the queue.

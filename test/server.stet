@@ -54,3 +54,13 @@ pub fn join(name: Str, reads: List<Text> = ["cy", "en"]) -> web.Client {
 pub fn readers_of(api: web.Client, id: Str) -> Int {
   call(api, "GET", "/posts/{id}/reception").at("reception").at("readers").int()
 }
+
+// Returns the ids on every page of the front page.
+pub fn read_everything(reader: web.Client) -> List<Text> {
+  var ids = List<Text>(), from = ""
+  loop {
+    page = call(reader, "POST", "/show/front-page?limit=100&from={from}")
+    for post in page.at("posts").items() { ids.push(post.at("id").text()) }
+    from = page.at("next").opt_text() else return ids
+  }
+}
