@@ -102,6 +102,7 @@ These are the program's own choices:
   what theirs is before appointing them.
 - The admin may translate too, and is a resident only once they've stated their languages.
 - If the server stops or its disk fails while a resident drops a language, they may keep it though
-  some of their showings in it have stopped counting. Sending the request again finishes the job.
+  some of their showings in it have stopped counting. Sending the request again finishes the job,
+  even under the same key.
 - Nobody is sent another resident's languages, views or votes, apart from the totals. The fall in a
   post's readers at a withdrawal is such a total: it says how many had only read the translation.

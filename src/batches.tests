@@ -144,3 +144,33 @@ test "once a language has been dropped, neither a repeat nor another body under 
     expect past.reads_welsh() and past.still_counting() == past.welsh.size
   })
 }
+
+test "whatever fails, a repeat under the same key finishes the job" {
+  set_time_limit(120s)
+  scenarios.run(main, () => {
+    past = history().with_key()
+    _ = simulate(() => past.drop_welsh())
+    expect past.drop_welsh().status() == 204
+    expect not past.reads_welsh() and past.still_counting() == 0
+  })
+}
+
+test "a twin that's still at work does no more once the other has succeeded" {
+  set_time_limit(120s)
+  scenarios.run(main, () => {
+    past = history()
+    (twin, _) = simulate(
+      only: [],
+      () => tasks.all(
+        () => past.with_key().drop_welsh(),
+        () => {
+          expect past.with_key().drop_welsh().status() == 204
+          state_languages(past.bo, [:cy, :en])
+          _ = browse(past.bo)
+        },
+      ),
+    )
+
+    expect twin.status() == 204 and past.reads_welsh() and past.still_counting() == past.welsh.size
+  })
+}

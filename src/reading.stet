@@ -1,9 +1,9 @@
 // Changing which languages one reads. Dropping a language is taken to mean that the resident never
 // could read it, so what they were shown in it stops counting.
+import error
 import json { Json }
 import settings
 import server/http { Request, Response, SignedIn }
-import server/rules
 import server/saved_state { Tx }
 import server/verbs { Verbs }
 import ./languages { Language, Languages }
@@ -36,15 +36,11 @@ fn discount_showings(edit state: State, resident_id: Str, language: Language, li
   }
 }
 
-// Corrects all but the last batch. If the server stops partway, the resident still has their old
-// languages, and sending the request again finishes the job.
-fn discount_backlog(caller: SignedIn<Text>, language: Language) {
-  views_per_change = settings.Given<Batch>.get().views
-  while database.state().readable_showings(caller.id, language) > views_per_change {
-    database.change(caller, (state, tx) => {
-      discount_showings(edit state, tx.user_id, language, views_per_change)
-    })
-  }
+// Returns a language that's being dropped, if it has too many showings for one change.
+fn backlog(state: State, resident_id: Str, reads: Languages, batch: Batch) -> Language? {
+  Language.all.first_where(language => {
+    not reads.has(language) and state.readable_showings(resident_id, language) > batch.views
+  })
 }
 
 fn save_languages(edit state: State, tx: Tx, reads: Languages) {
@@ -60,14 +56,29 @@ fn save_languages(edit state: State, tx: Tx, reads: Languages) {
 
 data Stated is Json { reads: Languages }
 
+// Only `write` can tell whether the request's key has been used, so it's tried before every batch.
+// If the server stops partway, the resident still has their old languages and the key is still
+// unused, so sending the request again finishes the job.
 fn set_languages(caller: SignedIn<Text>, request: Request, stated: Stated) -> Response {
-  for language in Language.all {
-    if not stated.reads.has(language) { discount_backlog(caller, language) }
-  }
+  batch = settings.Given<Batch>.get()
+  loop {
+    return database.write(request, caller, (state, tx) => {
+      if backlog(state, tx.user_id, stated.reads, batch) is not none {
+        tx.rollback()  // This lets the request try another write.
+        fail error.conflict(code: "backlog")
+      }
 
-  // A repeat has run the loop above again, so it has to run this too.
-  database.write(request, rules.caller(caller).ignore_idempotency_key(), (state, tx) => {
-    save_languages(edit state, tx, stated.reads)
-    http.empty(204)
-  })
+      save_languages(edit state, tx, stated.reads)
+      http.empty(204)
+    }) catch refusal {
+      if refusal.code != "backlog" { fail refusal }
+      database.change(caller, (state, tx) => {
+        if backlog(state, tx.user_id, stated.reads, batch) is some(language) {
+          discount_showings(edit state, tx.user_id, language, batch.views)
+        }
+      })
+
+      continue
+    }
+  }
 }
