@@ -38,3 +38,48 @@ test "nobody joins under a Latin name with a Greek or Cyrillic letter in it" {
     }
   })
 }
+
+// Which of these a character is was looked up by hand.
+table Kind   | characters: Str {
+  latin      | "aZŵßɑẞª\u{ff43}\u{212a}"
+  greek      | "\u{3bf}\u{391}\u{3ad}\u{1f00}\u{2126}"
+  cyrillic   | "\u{43e}\u{410}\u{456}\u{501}\u{a647}"
+  other      | "1’-李א\u{301}"
+  not_letter | "\u{2160}\u{3f6}\u{482}"  // signs that belong to those three scripts
+}
+
+type Spelling = List<(Kind, u8)> where it.size <= 6
+
+fn check_name(number: Int, spelling: [(Kind, u8)]) {
+  var name = "{number}-"
+  for (kind, which) in spelling {
+    characters = kind.characters.char_list()
+    name.push_char(characters[Int(which) % characters.size])
+  }
+
+  kinds = spelling.map(it => it.0)
+  if kinds.has(:latin) and (kinds.has(:greek) or kinds.has(:cyrillic)) {
+    expect is_refused(join_as(name), 400, "bad_name")
+  } else {
+    expect join_as(name).status() == 201
+  }
+}
+
+test "a name is refused just if it has a Latin letter, and a Greek or Cyrillic one" (
+  spelling: Spelling,
+) {
+  with_server(() => check_name(0, spelling))
+}
+
+test "that holds of each character beside each kind" {
+  with_server(() => {
+    var pairs = List<List<(Kind, u8)>>()
+    for kind in Kind.all {
+      for which in 0..kind.characters.char_count() {
+        for beside in Kind.all { pairs.push([(kind, u8(which)), (beside, 0)]) }
+      }
+    }
+
+    for number, pair in pairs { check_name(number, pair) }
+  })
+}
