@@ -64,6 +64,9 @@ A language is `cy` or `en`. Every route but `/join`, `/login` and `/healthz` nee
 | `PUT /posts/:id/language` | `language` | For translators: corrects the language of an untranslated post |
 | `PUT`, `DELETE /translators/:name` | | For the admin: appoints or dismisses a translator |
 
+Joining gets 400 `bad_name` if a name has both a Latin letter and a Greek or Cyrillic one. **Other
+look-alikes, such as `counci1`, can still join,** and accounts from before that check keep their names.
+
 The `/show` routes are POSTs because they record what you were shown, so a client should call them
 only for what it displays. They give you the original if you read it, else the translation, else the
 original with `can_read` false. `?language=cy` asks for that version wherever there is one, except
@@ -276,7 +279,7 @@ translation or corrects a language, a correction leaves no showing in the old la
 leaves none of its translation, no showing still counts in a language that its resident has dropped,
 nobody else changes an answer that's kept for you until it expires, and nobody has over 10,000 posts.
 
-Also only tested: who may call each route, and requests that race or meet a crash, even partway
+Also only tested: who may call each route, which names may join, and requests that race or meet a crash, even partway
 through dropping a language. Generated sequences of requests are compared with a plain model, which
 pages through the lists and the queue and asks for hearings and top replies, and test/run.stet runs
 the built server at its largest sizes.

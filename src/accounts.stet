@@ -1,5 +1,7 @@
 // Joining, logging in, and stating which languages one reads.
+import error
 import json { Json }
+import unicode
 import server/account
 import server/http { Anyone, NoLimit, Request, Response, SignedIn }
 import server/members
@@ -26,7 +28,23 @@ fn Profile.of(resident: Resident) -> Profile {
   Profile { name: resident.name, reads: resident.reads }
 }
 
+fn has_letter(name: Str, script: unicode.Script) -> Bool {
+  name.chars.any(c => unicode.is_letter(c) and unicode.script(c) == script)
+}
+
+// Many Greek and Cyrillic letters look just like Latin ones, so such a name may pass for another.
+fn mixes_alphabets(name: Str) -> Bool {
+  has_letter(name, :latin) and (has_letter(name, :greek) or has_letter(name, :cyrillic))
+}
+
 fn join(_: Anyone<NoLimit>, request: Request, form: Join) -> Response {
+  if mixes_alphabets(form.name) {
+    fail error.bad_request(
+      "A name can't mix Latin letters with Greek or Cyrillic ones.",
+      code: "bad_name",
+    )
+  }
+
   login = members.Login(form.name, form.password)
   members.sign_up_and_log_in(
     request,
