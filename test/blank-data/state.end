@@ -1,0 +1,2 @@
+
+2265258305 8166 13 2 4329
