@@ -48,3 +48,35 @@ test "a post, a reply or a translation that would show as nothing is refused as 
 test "invisible characters beside others are kept as they were sent" {
   check_kept(["bws\u{200b}hwyr", "\u{2764}\u{fe0f}"])
 }
+
+// Whitespace, controls, and the ends of each range of default ignorables in Unicode's own list.
+const invisible = " \t\n\u{85}\u{a0}\u{1680}\u{2003}\u{2028}\u{3000}\u{0}\u{1f}\u{7f}\u{9f}"
+  + "\u{ad}\u{34f}\u{61c}\u{115f}\u{1160}\u{17b4}\u{17b5}\u{180b}\u{180f}\u{200b}\u{200f}\u{202a}"
+  + "\u{202e}\u{2060}\u{206f}\u{3164}\u{fe00}\u{fe0f}\u{feff}\u{ffa0}\u{fff0}\u{fff8}\u{1bca0}"
+  + "\u{1bca3}\u{1d173}\u{1d17a}\u{e0000}\u{e0fff}"
+
+// These include a mark, a format character, a private one and an unassigned one.
+const visible = "aŵ.\u{301}\u{600}\u{2800}\u{e000}\u{fff9}\u{1f409}\u{e1000}"
+
+fn spell(characters: Str, picks: [u8]) -> Text {
+  choices = characters.char_list()
+  picks.map(pick => "{choices[Int(pick) % choices.size]}").join("")
+}
+
+test "each invisible character is refused by itself, and each other is kept" {
+  if each(false, true) {
+    check_refused(invisible.char_list().map(c => "{c}") + [Text(invisible)])
+  } else {
+    check_kept(visible.char_list().map(c => "{c}"))
+  }
+}
+
+type Picks = List<u8> where it.size <= 20
+
+test "any run of invisible characters is refused" (picks: Picks) {
+  check_refused([spell(invisible, picks)])
+}
+
+test "one other character is enough, wherever it comes" (before: Picks, pick: u8, after: Picks) {
+  check_kept([spell(invisible, before) + spell(visible, [pick]) + spell(invisible, after)])
+}

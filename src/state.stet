@@ -30,6 +30,13 @@ pub type TranslationText = Text
   where not unicode.trim(it).is_empty() and it.char_count() <= 8_000,
     "must be 1 to 8,000 characters"
 
+// Older posts and translations may be blank, so their types allow it, and a rule refuses new ones.
+pub fn is_blank(text: Str) -> Bool {
+  text.chars.all(c => {
+    c.is_space() or unicode.category(c) is :control or unicode.is_default_ignorable(c)
+  })
+}
+
 pub data Translation { translator: Text, text: TranslationText }
 
 // How many replies lead down to a post. The limit bounds what a translator is sent with one.
@@ -175,6 +182,14 @@ pub State is saved_state.Stored {
     words_are_fixed = originals.all_old_rows(before.originals, _ => false)
     kept_words_are_fixed = tx.keeps_rule("an author's words never change", words_are_fixed)
     proved require kept_words_are_fixed
+
+    has_words = originals.all_changes(before.originals, (_, _, next) => {
+      not (next is some(text) and is_blank(text))
+    }) and translations.all_changes(before.translations, (_, _, next) => {
+      not (next is some(translation) and is_blank(translation.text))
+    })
+
+    tx.guard_rule("no new text is blank", has_words)
 
     by_translator = translations.all_changes(before.translations, (_, _, next) => {
       tx.role >= roles.translator and (next is none or next?.translator == tx.user_id)

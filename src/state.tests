@@ -154,6 +154,17 @@ test "only a translator translates, under their own name" {
   expect broken_rule("bo", state => translate(edit state, "bo")) == rule
 }
 
+test "no new text is blank" {
+  rule = "no new text is blank"
+  expect broken_rule("cai", state => state.originals.put("q", "\u{200b}")) == rule
+  blank_translation = broken_rule("tom", state => {
+    mark_translated(edit state)
+    state.translations.put("p", Translation { translator: "tom", text: "\u{200b}" })
+  })
+
+  expect blank_translation == rule
+}
+
 test "a post is marked as translated when it has a translation" {
   rule = "a post is marked as translated when it has a translation"
   expect broken_rule("tom", state => put_translation(edit state, "tom")) == rule
