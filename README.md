@@ -74,7 +74,8 @@ in a hearing. `?top_reply=true` adds each post's leading reply (see below).
 
 Lists take `?limit=` (1 to 100, or 20 if it's left out), and `?from=` with the last page's `next`. A
 post may have 4,000 characters and a translation 8,000. Replies go 100 deep, and a resident may
-write 10,000 posts.
+write 10,000 posts. A text gets 400 if it has only whitespace, control characters and Unicode's
+default ignorable characters, though older ones like that stay. Any other is kept exactly as it's sent.
 
 Showing a page can lower its posts, so asking for it again may give others, and the later pages
 leave out both lots. So a client that may retry should send a key.
@@ -277,7 +278,8 @@ Proved of privacy, apart from what the totals show, such as a post's numbers of 
 Checked on every write, which is refused if it fails: only a translator translates, withdraws a
 translation or corrects a language, a correction leaves no showing in the old language, a withdrawal
 leaves none of its translation, no showing still counts in a language that its resident has dropped,
-nobody else changes an answer that's kept for you until it expires, and nobody has over 10,000 posts.
+nobody else changes an answer that's kept for you until it expires, no new text is blank, and nobody
+has over 10,000 posts.
 
 Also only tested: who may call each route, which names may join, and requests that race or meet a crash, even partway
 through dropping a language. Generated sequences of requests are compared with a plain model, which

@@ -5,14 +5,16 @@ import server/http { Created, Reply, Request, Response, SignedIn }
 import server/saved_state { Tx }
 import server/verbs { Verbs }
 import ./languages { Language }
-import ./state { database, Depth, Post, PostText, State }
+import ./state { database, Depth, is_blank, Post, PostText, State }
 
 pub fn add_routes(edit router: http.Router<Text>) {
   router.write("POST /posts", start_thread)
   router.write("POST /posts/:id/replies", reply)
 }
 
-data NewPost is Json { language: Language, text: PostText }
+type NewText = PostText where not is_blank(it), "must be 1 to 4,000 characters"
+
+data NewPost is Json { language: Language, text: NewText }
 data Posted is Json { id: Text }
 
 fn depth_below(parent: Post) -> Depth {

@@ -185,9 +185,10 @@ pub State is saved_state.Stored {
 
     has_words = originals.all_changes(before.originals, (_, _, next) => {
       not (next is some(text) and is_blank(text))
-    }) and translations.all_changes(before.translations, (_, _, next) => {
-      not (next is some(translation) and is_blank(translation.text))
     })
+      and translations.all_changes(before.translations, (_, _, next) => {
+        not (next is some(translation) and is_blank(translation.text))
+      })
 
     tx.guard_rule("no new text is blank", has_words)
 
