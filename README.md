@@ -219,6 +219,14 @@ Proved of correcting a post's language:
 - No vote changes, no post gains a reader, and no resident who doesn't read the new language is left
   counting against the post.
 
+Proved of withdrawing a translation:
+- It's accepted just when the translator reads both languages and the post exists. If there's no
+  translation, nothing changes.
+- Otherwise the translation is gone and the post is untranslated. Every resident's showing of that
+  version is forgotten, and the rest of their view of the post is as it was.
+- No vote changes, no post gains a reader, and only residents whose showing of the original counted
+  are left counting against the post.
+
 Proved of older data: when an author's view is left out, the post loses just what that had added.
 Finding all of those views is only tested, on a small forum that the last release saved.
 
@@ -267,8 +275,8 @@ Proved of the translators' queue:
 
 Proved of privacy, apart from what the totals show, such as a post's numbers of readers and votes:
 - Another resident's views, votes and languages make no difference to a post as it's shown to you,
-  to its reception, to which of its replies comes first, or to whether your vote or correction is
-  accepted. Their views and votes make none to the queue.
+  to its reception, to which of its replies comes first, or to whether your vote, correction or
+  withdrawal is accepted. Their views and votes make none to the queue.
 - Only tested: that they make none to which posts are on a page or in a hearing, or to the other
   routes, that the queue doesn't say who reads which language, and that the log doesn't say which
   post anyone read.

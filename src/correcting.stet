@@ -57,7 +57,7 @@ fn move_showings(edit state: State, post_id: Str, language: Language) {
 }
 
 // Whether the resident lowers the post's approval.
-spec fn counts_against(state: State, resident_id: Str, post_id: Str) -> Bool {
+pub spec fn counts_against(state: State, resident_id: Str, post_id: Str) -> Bool {
   state.views.row((resident_id, post_id)) is some(view) and view.readers() > view.votes()
 }
 

@@ -8,6 +8,7 @@ import ./state { Resident, State }
 import ./top_replies
 import ./views { View }
 import ./voting
+import ./withdrawing
 
 // A view has its resident's showings of a post, and their vote. The post's counts are left alone.
 pub type Secret = view(post_id: Text, view: View?) | last_visit(u32) | languages(Languages)
@@ -120,6 +121,30 @@ pub fn a_correction_keeps_secrets(
   other = with_secret(state, owner, secret)
   before = is_accepted(state, caller, id, language)
   after = is_accepted(other, caller, id, language)
+  proof_only(before == after)
+}
+
+fn can_withdraw(state: State, caller: Str, id: Str) -> Bool fails nothing {
+  var next = copy state
+
+  // allow(lost-edit): only the answer is wanted
+  withdrawing.remove_translation(edit next, caller, id) catch _ { return false }
+  true
+}
+
+pub fn a_withdrawal_keeps_secrets(
+  state: State,
+  owner: Str,
+  secret: Secret,
+  caller: Str,
+  id: Str,
+) -> ProofOnly<Bool> fails nothing {
+  claim result
+
+  if caller == owner { return proof_only(true) }
+  other = with_secret(state, owner, secret)
+  before = can_withdraw(state, caller, id)
+  after = can_withdraw(other, caller, id)
   proof_only(before == after)
 }
 

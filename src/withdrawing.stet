@@ -1,10 +1,13 @@
 // Withdrawing a mistaken translation, as if nobody had been shown it.
 import server/http { Request, Response }
 import server/verbs { Verbs }
+import ./correcting { counts_against }
 import ./languages { Language }
+import ./reading { is_no_worse_off }
 import ./roles { Translator }
 import ./state { database, Post, State }
 import ./translating
+import ./views { View }
 
 pub fn add_routes(edit router: http.Router<Text>) {
   // Like a correction, this is one change however many were shown the post.
@@ -13,15 +16,79 @@ pub fn add_routes(edit router: http.Router<Text>) {
   })
 }
 
+// Whether the resident's view is as it was, but for having no showing in this language.
+spec fn is_forgotten(
+  before: State,
+  after: State,
+  resident_id: Str,
+  post_id: Str,
+  language: Language,
+) -> Bool {
+  after.views.row((resident_id, post_id)) == match before.views.row((resident_id, post_id)) {
+    some(was) if language is :cy => some(View { ..was, cy: :unseen })
+    some(was) => some(View { ..was, en: :unseen })
+    none => none
+  }
+}
+
 // As with a correction, this is too rare to be worth an index of views by post.
 fn forget_showings(edit state: State, post_id: Str, language: Language) {
-  for resident_id in state.residents.all().keys() {
+  claim every id: Text { is_no_worse_off(old state, state, id) }
+  claim if succeeds {
+    every id: Text {
+      if state.residents.row(id) is not none {
+        is_forgotten(old state, state, id, post_id, language)
+      }
+    }
+  }
+
+  residents = state.residents.all().keys()
+  for done, resident_id in residents {
+    invariant every id: Text { is_no_worse_off(old state, state, id) }
+    invariant every i in 0..done {
+      is_forgotten(old state, state, residents[i], post_id, language)
+    }
+
+    invariant every key: (Text, Text) {
+      state.views.row(key) == (old state).views.row(key)
+        or (key.1 == post_id and any i in 0..done { residents[i] == key.0 })
+    }
+
+    invariant state.posts.row(post_id)?.is_translated
+      == (old state).posts.row(post_id)?.is_translated
+
     if not state.views.has((resident_id, post_id)) { continue }
     state.edit_view(resident_id, post_id, view => view.with_showing(language, :unseen))
   }
 }
 
 pub fn remove_translation(edit state: State, translator_id: Str, post_id: Str) {
+  claim succeeds
+    == ((old state).can_read(translator_id, :cy)
+      and (old state).can_read(translator_id, :en)
+      and (old state).posts.row(post_id) is not none)
+  claim if (old state).posts.row(post_id)?.is_translated != true { identical(state, old state) }
+  claim if succeeds and (old state).posts.row(post_id) is some(was) and was.is_translated {
+    state.posts.row(post_id)?.is_translated == false
+      and state.translations.row(post_id) is none
+      and every id: Text {
+        if state.residents.row(id) is not none {
+          is_forgotten(old state, state, id, post_id, was.language.other())
+        }
+      }
+  }
+
+  // No post gains a reader, or gains or loses a vote, and only those who have read this one's
+  // original still count against it.
+  claim every id: Text { is_no_worse_off(old state, state, id) }
+  claim if succeeds and (old state).posts.row(post_id) is some(was) and was.is_translated {
+    every id: Text {
+      if state.residents.row(id) is not none and counts_against(state, id, post_id) {
+        (old state).views.row((id, post_id))?.showing(was.language) == :readable
+      }
+    }
+  }
+
   translating.check_bilingual(state, translator_id)
   post = state.post(post_id)
   if not post.is_translated { return }
