@@ -249,6 +249,7 @@ fn with_top_replies(state: State, resident_id: Str, ids: [Text], now: Moment) ->
       authors.has(author) == has_a_place(state, ids, picks, author)
     }
 
+    // This follows from `authors` having everyone who has a place so far.
     invariant have_new_authors(state, ids, picks)
 
     if reply_to_offer(state, resident_id, id, now) is some(reply)
