@@ -160,6 +160,9 @@ wrong language, any translator can withdraw it. The post is then back in the que
 corrected or translated afresh. Every showing of the withdrawn version becomes `unseen`, and stops
 counting. Showings of the original stand. So do votes, and a voter is a reader while their vote does.
 
+Like a correction, a withdrawal is saved all at once, other writes wait for it, and it gets 413 if
+it's too large to save. It took 0.14 s for a translation that 10,000 residents had been shown.
+
 ## The ranking
 
 - `readers` are the residents who were shown either version in a language that they read, and

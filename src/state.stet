@@ -1,5 +1,5 @@
-// The stored data, and the rules that every change has to follow. Rows are kept in memory, and
-// each change is synced to a log on disk before its response is sent.
+// The stored data, and the rules that every change has to follow. Rows are kept in memory,
+// apart from `answers`, and each change is synced to a log on disk before its response is sent.
 import error
 import unicode
 import server/saved_state { Tx }

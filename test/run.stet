@@ -199,6 +199,13 @@ fn check_largest_page() {
   })
 
   check(sizes == List.filled(largest_page, (8_000, 8_000)), "it has every post and reply in full")
+
+  for post in page.at("posts").items() {
+    id = post.at("id").text()
+    _ = call(tom, "DELETE", "/posts/{id}/translation")
+    check(readers_of(tom, id) == 0, "Bob had only read the translation")
+  }
+
   _ = exec.stop(server, :kill, 0s)
 }
 
