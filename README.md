@@ -65,7 +65,7 @@ A language is `cy` or `en`. Every route but `/join`, `/login` and `/healthz` nee
 | `PUT`, `DELETE /translators/:name` | | For the admin: appoints or dismisses a translator |
 
 Joining gets 400 `bad_name` if a name has both a Latin letter and a Greek or Cyrillic one. **Other
-look-alikes, such as `counci1`, can still join,** and accounts from before that check keep their names.
+look-alikes, such as `counci1`, can still join,** and older accounts keep their names.
 
 The `/show` routes are POSTs because they record what you were shown, so a client should call them
 only for what it displays. They give you the original if you read it, else the translation, else the
@@ -75,7 +75,7 @@ in a hearing. `?top_reply=true` adds each post's leading reply (see below).
 Lists take `?limit=` (1 to 100, or 20 if it's left out), and `?from=` with the last page's `next`. A
 post may have 4,000 characters and a translation 8,000. Replies go 100 deep, and a resident may
 write 10,000 posts. A text gets 400 if it has only whitespace, control characters and Unicode's
-default ignorable characters, though older ones like that stay. Any other is kept exactly as it's sent.
+default ignorable characters, though older ones like that stay. Others are kept exactly as sent.
 
 Showing a page can lower its posts, so asking for it again may give others, and the later pages
 leave out both lots. So a client that may retry should send a key.
@@ -292,7 +292,7 @@ leaves none of its translation, no showing still counts in a language that its r
 nobody else changes an answer that's kept for you until it expires, no new text is blank, and nobody
 has over 10,000 posts.
 
-Also only tested: who may call each route, which names may join, and requests that race or meet a crash, even partway
-through dropping a language. Generated sequences of requests are compared with a plain model, which
-pages through the lists and the queue and asks for hearings and top replies, and test/run.stet runs
-the built server at its largest sizes.
+Also only tested: who may call each route, which names may join, and requests that race or meet a
+crash, even partway through dropping a language. Generated sequences of requests are compared with a
+plain model, which pages through the lists and the queue and asks for hearings and top replies, and
+test/run.stet runs the built server at its largest sizes.

@@ -1,6 +1,5 @@
 import tasks
 import server/scenarios { TestClient, anonymous, kill, start, wait }
-import server/scenarios_disk { disk_store_rows }
 import ./helpers {
   appoint_translator, correct_post, counts_of, is_refused, open_post, own_view, put_translation,
   read_and_vote, sign_in, sign_up, sign_up_author, state_languages, vote_for, with_server,
@@ -70,10 +69,10 @@ test "a corrected post can be translated, and then its language is fixed" {
     Slip { id, tom, .. } = corrected_slip()
     expect put_translation(tom, id, :en, "We need a late bus").status() == 204
 
-    before = disk_store_rows("posts") + disk_store_rows("views")
+    before = helpers.times_saved(id)
     expect is_refused(correct_post(tom, id, :en), 409, "already_translated")
     expect correct_post(tom, id, :cy).status() == 204
-    expect disk_store_rows("posts") + disk_store_rows("views") == before
+    expect helpers.times_saved(id) == before
   })
 }
 

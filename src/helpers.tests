@@ -103,3 +103,11 @@ pub fn correct_post(translator: TestClient, id: Str, language: Language) -> Repl
 pub fn withdraw_translation(translator: TestClient, id: Str) -> Reply {
   translator.delete("/posts/{id}/translation")
 }
+
+// Counts the writes to disk that have had this text. A post's id is in each of its rows and views,
+// so saving any of those adds to its count.
+pub fn times_saved(text: Str) -> Int {
+  count = scenarios.count_writes_containing(text)
+  expect count > 0
+  count
+}

@@ -1,5 +1,4 @@
 import server/scenarios { kill, start }
-import server/scenarios_disk { disk_store_rows }
 import ./helpers { post_body, sign_up, with_server, write_post, write_reply }
 
 with scenarios
@@ -13,7 +12,8 @@ test "a post is saved once for each idempotency key, and survives a crash" {
 
     kill()
     start([])
-    expect disk_store_rows("posts").size == 1 and disk_store_rows("originals").size == 1
+    page = helpers.sign_in("ann").post("/show/front-page", "")
+    expect helpers.each_text(page, "posts", "text") == ["Bore da"]
   })
 }
 

@@ -1,8 +1,7 @@
 // Sends generated writes, each under a key of its own, and then sends them all again. A history of
 // two showings is already too long for one change here.
 import json
-import server/scenarios { Reply, StoredRow, TestClient, kill, start }
-import server/scenarios_disk { disk_store_rows }
+import server/scenarios { Reply, TestClient, kill, start }
 import ./helpers {
   appoint_translator, is_refused, post_body, sign_up_author, write_post, write_reply,
 }
@@ -52,12 +51,6 @@ fn send(by: TestClient, ids: [Text], write: Write) -> Reply {
   }
 }
 
-fn saved_rows() -> List<StoredRow> {
-  ["residents", "posts", "originals", "translations", "views", "last_visits"].flat_map(
-    name => disk_store_rows(name)
-  )
-}
-
 fn check_repeats(writes: [Write], other: Write) {
   scenarios.run(main, settings: ["ADMIN_NAME=council", "ADMIN_PASSWORD=council password"], () => {
     (sian, tom) = (sign_up_author(), appoint_translator("tom"))
@@ -71,7 +64,7 @@ fn check_repeats(writes: [Write], other: Write) {
     kill()
     start([])
 
-    before = saved_rows()
+    before = helpers.times_saved("")  // This counts every write.
     for i, first in firsts {
       if first.status() >= 400 { continue }
       again = send(keyed[i], ids, writes[i])
@@ -80,12 +73,12 @@ fn check_repeats(writes: [Write], other: Write) {
         expect is_refused(send(keyed[i], ids, other), 409, "key_reused")
       }
 
-      expect saved_rows() == before
+      expect helpers.times_saved("") == before
     }
   })
 }
 
-test "a repeat of any write gets the first answer, and nothing under its key changes a row" (
+test "a repeat of any write gets the first answer, and nothing under its key is saved" (
   writes: Writes,
   other: Write,
 ) {

@@ -1,6 +1,5 @@
 import tasks
 import server/scenarios
-import server/scenarios_disk { disk_store_rows }
 import ./helpers {
   appoint_translator, counts_of, each_text, is_refused, open_post, own_view, put_translation,
   read_and_vote, sign_up, sign_up_author, vote_for, with_server, write_post,
@@ -69,9 +68,9 @@ test "an author's taking a vote back changes nothing, whether or not they've bee
     read_and_vote(sign_up("ann", [:cy]), id)
     if is_shown { _ = open_post(sian, id) }
 
-    before = disk_store_rows("posts") + disk_store_rows("views")
+    before = helpers.times_saved(id)
     expect sian.delete("/posts/{id}/vote").status() == 204
-    expect disk_store_rows("posts") + disk_store_rows("views") == before
+    expect helpers.times_saved(id) == before
   })
 }
 

@@ -1,6 +1,5 @@
 import tasks
 import server/scenarios { TestClient, anonymous, kill, start, wait }
-import server/scenarios_disk { disk_store_rows }
 import ./helpers {
   appoint_translator, correct_post, counts_of, each_text, is_refused, open_post, own_view,
   put_translation, read_and_vote, sign_in, sign_up, sign_up_author, state_languages, vote_for,
@@ -64,17 +63,13 @@ test "a post's language can be corrected once its translation is withdrawn" {
   })
 }
 
-fn saved_rows() -> List<scenarios.StoredRow> {
-  disk_store_rows("posts") + disk_store_rows("translations") + disk_store_rows("views")
-}
-
 test "a withdrawal is refused as a correction is, and changes nothing if there's no translation" {
   with_server(() => {
     (sian, huw, tom) = (sign_up_author(), sign_up("huw", [:cy, :en]), appoint_translator("tom"))
     (a, b) = (write_post(sian, :cy, "A"), write_post(sian, :cy, "B"))
     _ = put_translation(tom, a, :en, "A")
     for id in [a, b] { _ = open_post(huw, id) }
-    before = saved_rows()
+    before = [a, b].map(id => helpers.times_saved(id))
 
     expect withdraw_translation(anonymous(), a).status() == 401
     expect withdraw_translation(huw, a).status() == 403
@@ -90,7 +85,8 @@ test "a withdrawal is refused as a correction is, and changes nothing if there's
     state_languages(tom, [:cy, :en])
     _ = council.delete("/translators/tom")
     expect withdraw_translation(tom, a).status() == 403
-    expect saved_rows() == before and open_post(huw, a).json_at("is_translated") == "true"
+    expect [a, b].map(id => helpers.times_saved(id)) == before
+      and open_post(huw, a).json_at("is_translated") == "true"
     expect counts_of(huw, a) == (1, 0) and counts_of(huw, b) == (1, 0)
 
     // Anyone who may translate can withdraw it, even though its translator has gone.
