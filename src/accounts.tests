@@ -1,5 +1,5 @@
 import json
-import server/scenarios { Reply, anonymous, kill, start }
+import server/scenarios { Reply, anonymous, as_user, kill, start }
 import ./helpers { is_refused, sign_up, sign_in, with_server }
 
 with scenarios
@@ -81,5 +81,37 @@ test "that holds of each character beside each kind" {
     }
 
     for number, pair in pairs { check_name(number, pair) }
+  })
+}
+
+test "a name is taken whatever its case or Unicode form, but not without its accent" {
+  with_server(() => {
+    expect join_as("Siân").status() == 201
+    for name in ["Council", "SIÂN", "Sia\u{302}n"] {
+      expect is_refused(join_as(name), 409, "taken")
+    }
+
+    expect join_as("Sian").status() == 201
+  })
+}
+
+test "an idempotency key doesn't cover joining, logging in or logging out" {
+  with_server(() => {
+    guest = anonymous().with_header("idempotency-key", "k")
+    form = `{"name":"ann","password":"ann password","reads":["cy"]}`
+    expect guest.post("/join", form).status() == 201
+    expect is_refused(guest.post("/join", form), 409, "taken")
+
+    login = `{"name":"ann","password":"ann password"}`
+    (first, second) = (guest.post("/login", login), guest.post("/login", login))
+    expect first.text_at("token") != second.text_at("token")
+
+    leaving = as_user("ann").with_login(first)
+    for status in [204, 401] {
+      expect leaving.with_header("idempotency-key", "k").post("/logout", "").status() == status
+    }
+
+    expect leaving.get("/me").status() == 401
+    expect as_user("ann").with_login(second).get("/me").status() == 200
   })
 }

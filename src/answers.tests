@@ -3,8 +3,8 @@ import server/scenarios {
   Reply, TestClient, count_files_containing, main_host, move_clock, power_loss, start, wait,
 }
 import ./helpers {
-  appoint_translator, counts_of, is_refused, sign_in, sign_up, sign_up_author, with_server,
-  write_post,
+  appoint_translator, counts_of, each_text, is_refused, put_translation, sign_in, sign_up,
+  sign_up_author, with_server, write_post, write_reply,
 }
 
 with scenarios
@@ -68,6 +68,30 @@ test "an answer of over 1 MiB isn't kept, and its repeat doesn't get one that th
     move_clock(24h)
     expect huw.post("/show/front-page?limit=44", "").body.size > 1 << 20
     expect is_refused(huw.post("/show/front-page?limit=44", ""), 409, "already_done")
+  })
+}
+
+test "ten posts with their top replies fit in an answer that's kept, however long they are" {
+  set_time_limit(120s)
+  with_server(() => {
+    (sian, tom) = (sign_up_author(), appoint_translator("tom"))
+    longest = "a" + "\u{1}".repeat(7_999)  // JSON takes six bytes for each of these.
+    for _ in 0..10 {
+      thread = write_post(sian, :cy, "Pwnc")
+      for id in [thread, write_reply(sian, thread, :cy, "Ateb")] {
+        expect put_translation(tom, id, :en, longest).status() == 204
+      }
+    }
+
+    eve = sign_up("eve", [:en]).with_header("idempotency-key", "p")
+    first = eve.post("/show/front-page?limit=10&top_reply=true", "")
+    expect first.status() == 200 and first.body.size > 960_000
+    for field in ["text", "top_reply.text"] {
+      expect each_text(first, "posts", field) == List.filled(10, longest)
+    }
+
+    again = eve.post("/show/front-page?limit=10&top_reply=true", "")
+    expect again.status() == 200 and again.body == first.body
   })
 }
 

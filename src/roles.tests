@@ -33,3 +33,16 @@ test "a resident whose name looks like an email address can be appointed" {
     expect appoint_translator("tom@example.com").get("/translation-queue").status() == 200
   })
 }
+
+test "a late repeat of an appointment doesn't undo a dismissal" {
+  with_server(() => {
+    (huw, council) = (sign_up("huw", [:cy, :en]), sign_in("council"))
+    with_key = council.with_header("idempotency-key", "a")
+    expect with_key.put("/translators/huw", "").status() == 204
+    expect huw.get("/translation-queue").status() == 200
+
+    expect council.delete("/translators/huw").status() == 204
+    expect with_key.put("/translators/huw", "").status() == 204
+    expect huw.get("/translation-queue").status() == 403
+  })
+}

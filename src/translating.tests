@@ -91,3 +91,21 @@ test "only a current translator who reads both languages translates, and only in
     expect open_post(ann, id).json_at("is_translated") == "false"
   })
 }
+
+test "a dismissed translator's words stay until another's replace them, and votes stand" {
+  with_server(() => {
+    (bob, eve, tom) = (sign_up("bob", [:en]), sign_up("eve", [:en]), appoint_translator("tom"))
+    id = write_post(sign_up_author(), :cy, "A")
+    _ = put_translation(tom, id, :en, "first")
+    read_and_vote(bob, id)
+
+    expect sign_in("council").delete("/translators/tom").status() == 204
+    first = open_post(eve, id)
+    expect first.text_at("text") == "first" and first.text_at("translator") == "tom"
+
+    _ = put_translation(appoint_translator("huw"), id, :en, "second")
+    second = open_post(bob, id)
+    expect second.text_at("text") == "second" and second.text_at("translator") == "huw"
+    expect second.json_at("voted") == "true" and counts_of(bob, id) == (2, 1)
+  })
+}

@@ -102,3 +102,15 @@ test "whatever fails, an acknowledged vote is kept and a retry doesn't count twi
     expect counts_of(ann, id) == (1, 1)
   })
 }
+
+test "a vote that was refused runs afresh under the same key" {
+  with_server(() => {
+    huw = sign_up("huw", [:cy, :en])
+    id = write_post(sign_up_author(), :cy, "A")
+    with_key = huw.with_header("idempotency-key", "v")
+    expect is_refused(vote_for(with_key, id), 409, "unread")
+
+    _ = open_post(huw, id)
+    expect vote_for(with_key, id).status() == 204 and counts_of(huw, id) == (1, 1)
+  })
+}

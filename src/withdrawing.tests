@@ -1,9 +1,9 @@
 import tasks
 import server/scenarios { TestClient, anonymous, kill, start, wait }
 import ./helpers {
-  appoint_translator, correct_post, counts_of, each_text, is_refused, open_post, own_view,
-  put_translation, read_and_vote, sign_in, sign_up, sign_up_author, state_languages, vote_for,
-  with_server, withdraw_translation, write_post,
+  appoint_translator, correct_post, counts_of, each_text, hearing_status, is_refused, open_post,
+  own_view, put_translation, read_and_vote, sign_in, sign_up, sign_up_author, state_languages,
+  vote_for, with_server, withdraw_translation, write_post,
 }
 
 with scenarios
@@ -150,5 +150,22 @@ test "whatever fails, a withdrawal is saved whole or not at all, and is kept onc
     expect counts_of(tom, id) == if is_withdrawn { (0, 0) } else { (2, 0) }
     expect (own_view(bob, id) == unseen) == is_withdrawn
     expect withdraw_translation(tom, id).status() == 204 and counts_of(tom, id) == (0, 0)
+  })
+}
+
+test "a post that was heard through its translation waits again once that's withdrawn" {
+  with_server(() => {
+    (eve, gwen, tom) = (sign_up("eve", [:en]), sign_up("gwen", [:cy]), appoint_translator("tom"))
+    id = write_post(sign_up_author(), :cy, "A")
+    _ = put_translation(tom, id, :en, "A in English")
+    for i in 0..20 { _ = open_post(sign_up("english{i}", [:en]), id) }
+    expect hearing_status(tom, id) == "heard"
+    expect gwen.post("/show/hearing", "").int_at("posts.size") == 0
+
+    expect withdraw_translation(tom, id).status() == 204 and hearing_status(tom, id) == "waiting"
+    expect eve.post("/show/hearing", "").int_at("posts.size") == 0
+    offered = gwen.post("/show/hearing", "")
+    expect each_text(offered, "posts", "id") == [id]
+    expect offered.int_at("posts.0.reception.readers") == 0
   })
 }
