@@ -1,16 +1,35 @@
-import server/scenarios { kill, start }
+import server/saved_state
+import server/saved_state_disk
+import server/scenarios { kill, run_command, start }
 import ./helpers { post_body, sign_up, with_server, write_post, write_reply }
+import ./main as forum
 
 with scenarios
 
+// No route would show a text that has no post, and `scenarios.stored_rows` can't read a store that
+// has a table on disk. So this opens the store while the server is down.
+fn count_rows() {
+  with saved_state.Store = saved_state_disk.open(database) {
+    state = database.state()
+    Console.print("posts: {state.posts.size()}, texts: {state.originals.size()}")
+  }
+}
+
+fn main() -> u8 {
+  if Env.args().is_empty() { return forum.main() }
+  count_rows()
+  0
+}
+
 test "a post is saved once for each idempotency key, and survives a crash" {
-  with_server(() => {
+  scenarios.run(main, () => {
     ann = sign_up("ann", [:cy]).with_header("idempotency-key", "k")
     for _ in 0..2 {
       expect ann.post("/posts", post_body(:cy, "Bore da")).status() == 201
     }
 
     kill()
+    expect run_command("count-rows").stdout == "posts: 1, texts: 1\n"
     start([])
     page = helpers.sign_in("ann").post("/show/front-page", "")
     expect helpers.each_text(page, "posts", "text") == ["Bore da"]
