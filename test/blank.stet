@@ -1,18 +1,11 @@
 // Runs the built server on blank-data/, which was saved before names and blank texts were refused.
 // "council" with a Cyrillic o wrote a Welsh post of one U+200B, and Tom translated it with another.
-import exec
-import io
-import json
 import web
-import ./server { call, check, sign_in, start }
+import ./server { call, check, log_in, start_on }
 
 const old_data = embed "blank-data/"
 const post = "0664a4a4aac0e058b341150451300502"
 const lookalike = "c\u{43e}uncil"
-
-fn log_in(name: Str) -> web.Client {
-  sign_in("/login", json.object().put("name", name).put("password", "{name} password").finish())
-}
 
 fn check_shown(resident: web.Client, asked: Str, given: Str) {
   shown = call(resident, "POST", "/show/posts/{post}?language={asked}")
@@ -22,17 +15,13 @@ fn check_shown(resident: web.Client, asked: Str, given: Str) {
 }
 
 fn main() {
-  io.make_folders("data")
-  for (name, contents) in old_data { io.save("data/{name}", contents) }
-
-  var server = start("data")
+  var server = start_on(old_data)
   (author, huw, tom) = (log_in(lookalike), log_in("huw"), log_in("tom"))
   _ = call(author, "PUT", "/me/languages", `{"reads":["cy"]}`)
   for language in ["cy", "en"] { check_shown(huw, asked: language, given: language) }
 
   _ = call(tom, "DELETE", "/posts/{post}/translation")
-  _ = exec.stop(server, :kill, 0s)
-  server = start("data")
+  server.restart()
   check_shown(huw, asked: "en", given: "cy")
-  _ = exec.stop(server, :kill, 0s)
+  server.kill()
 }

@@ -1,6 +1,5 @@
 // Repeats requests under their idempotency keys, on the built server. Only that has a limit on its
 // memory, or is quick enough for a long history.
-import exec
 import json
 import tasks
 import web
@@ -42,11 +41,10 @@ fn check_hearing_after_much_reading() {
   check(offered.at("reception").at("readers").int() == 0, "it had no readers")
 
   check(show(huw, "/show/hearing?limit=1", "h") == first, "a repeat gets the same answer")
-  _ = exec.stop(server, :kill, 0s)
-  server = start("reading", memory: "256M")
+  server.restart()
   check(show(huw, "/show/hearing?limit=1", "h") == first, "it does after a restart")
   check(readers_of(huw, id) == 1, "he's its only reader")
-  _ = exec.stop(server, :kill, 0s)
+  server.kill()
 }
 
 data Answered { path: Url, key: Text, body: List<u8> }
@@ -106,10 +104,9 @@ fn check_every_route_as_memory_fills() {
 
   check(not writers.all(writer => use_memory(writer, thread)), "it has no room for 45,000")
   check_repeats(huw, answers)
-  _ = exec.stop(server, :kill, 0s)
-  server = start("filling", memory: "256M")
+  server.restart()
   check_repeats(huw, answers)
-  _ = exec.stop(server, :kill, 0s)
+  server.kill()
 }
 
 fn set_languages(resident: web.Client, reads: List<Text>, key: Str) -> web.SendResult {
@@ -137,7 +134,7 @@ fn check_late_change_of_languages() {
   check(other.status == 409 and other.body.contains("key_reused"), "another body is refused")
   check(call(huw, "GET", "/me").at("reads").json() == `["cy","en"]`, "he still reads both")
   check(ids.size == 1_500 and ids.all(id => readers_of(huw, id) == 1), "he's still their reader")
-  _ = exec.stop(server, :kill, 0s)
+  server.kill()
 }
 
 fn main() {

@@ -2,12 +2,10 @@
 //
 // This runs in an empty folder, with the program's path in PROGRAM, a free port in PORT, and its
 // address in URL.
-import exec
 import json
 import tasks
-import unix
 import web
-import ./server { call, check, credentials, join, read_everything, readers_of, sign_in, start }
+import ./server { appoint_translator, call, check, join, read_everything, readers_of, start }
 
 const most_posts = 10_000
 const deepest_reply = 100
@@ -67,8 +65,7 @@ fn read_queue(translator: web.Client) -> List<Text> {
 
 fn check_lists_and_queue() {
   var server = start("lists")
-  (ann, tom, sian) = (join("ann"), join("tom"), join("sian"))
-  _ = call(sign_in("/login", credentials("council").finish()), "PUT", "/translators/tom")
+  (ann, tom, sian) = (join("ann"), appoint_translator("tom"), join("sian"))
   write_most_posts(sian)
 
   // Many of these were posted at the same moment, so only their ids tell them apart.
@@ -94,18 +91,14 @@ fn check_lists_and_queue() {
   // This is corrected in several changes.
   _ = call(ann, "PUT", "/me/languages", `{"reads":["en"]}`)
 
-  _ = exec.stop(server, :kill, 0s)
-  server = start("lists")
+  server.restart()
   for id in ids {
     check(readers_of(ann, id) == 1, "only Tom still counts as a reader")
   }
 
   leader = call(ann, "POST", "/show/front-page").at("posts").item(0).at("id").text()
   check(leader == thread, "the vote is on the disk")
-
-  // On Windows, :term is a kill.
-  stopped = exec.stop(server, :term, 10s)
-  check(stopped is :exited(0) or Process.system() is :windows, "the server stops cleanly")
+  check(server.stops_cleanly(), "the server stops cleanly")
 }
 
 fn write_thread(author: web.Client, text: Str) {
@@ -132,17 +125,15 @@ fn check_flooded_hearing() {
 
   check(hear(huw) == ["Bob 1", "Eve"], "Bob's threads take one place")
   check(hear(huw) == ["Bob 2"], "asking again gives his next")
-  _ = exec.stop(server, :kill, 0s)
-  server = start("flood")
+  server.restart()
   check(hear(huw) == ["Bob 3"], "hearings go on after a restart")
   check(hear(sian) == ["Bob 4", "Eve"], "his first thread with no readers comes first")
-  _ = exec.stop(server, :kill, 0s)
+  server.kill()
 }
 
 fn check_largest_hearing() {
   server = start("largest")
-  tom = join("tom")
-  _ = call(sign_in("/login", credentials("council").finish()), "PUT", "/translators/tom")
+  tom = appoint_translator("tom")
   thread = call(tom, "POST", "/posts", longest_body("cy", 4_000)).at("id").text()
   for i in 0..largest_hearing {
     reply = call(join("author{i}"), "POST", "/posts/{thread}/replies", longest_body("cy", 4_000))
@@ -153,7 +144,7 @@ fn check_largest_hearing() {
     call(join("bob", ["en"]), "POST", "/show/posts/{thread}/hearing?limit={largest_hearing}")
   sizes = hearing.at("posts").items().map(post => post.at("text").text().char_count())
   check(sizes == List.filled(largest_hearing, 8_000), "it has every translation in full")
-  _ = exec.stop(server, :kill, 0s)
+  server.kill()
 }
 
 fn write_reply(author: web.Client, parent: Str) -> Text {
@@ -172,10 +163,9 @@ fn check_top_of_most_replies() {
   shown = call(huw, "POST", "/show/posts/{thread}?top_reply=true")
   check(shown.at("replies").int() == most_posts, "the post has all of her replies")
   check(shown.at("top_reply").at("id").text() == last, "it comes with her last")
-  _ = exec.stop(server, :kill, 0s)
-  server = start("replies")
+  server.restart()
   check(readers_of(huw, last) == 1 and readers_of(huw, before_last) == 0, "only that was recorded")
-  _ = exec.stop(server, :kill, 0s)
+  server.kill()
 }
 
 // Returns the id of a new post, which has the longest text and the longest translation.
@@ -187,8 +177,7 @@ fn write_longest(translator: web.Client, path: Url) -> Text {
 
 fn check_largest_page() {
   server = start("page")
-  tom = join("tom")
-  _ = call(sign_in("/login", credentials("council").finish()), "PUT", "/translators/tom")
+  tom = appoint_translator("tom")
   for _ in 0..largest_page {
     _ = write_longest(tom, "/posts/{write_longest(tom, "/posts")}/replies")
   }
@@ -206,7 +195,7 @@ fn check_largest_page() {
     check(readers_of(tom, id) == 0, "Bob had only read the translation")
   }
 
-  _ = exec.stop(server, :kill, 0s)
+  server.kill()
 }
 
 fn main() {

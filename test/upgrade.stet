@@ -8,11 +8,8 @@
 //   misfiled   Mair    Mair, who can't read it
 //
 // The last two are replies. `thanks` is in Welsh with Tom's translation, and the rest are `en`.
-import exec
-import io
-import json
-import settings
 import web
+import ./server { call, check, log_in, start_on }
 
 const old_data = embed "old-data/"
 
@@ -21,32 +18,6 @@ const bins = "0664a20b2470a875e8d00e516c88d7f8"
 const self_vote = "0664a20b248048dc5a33206132f2065e"
 const thanks = "0664a20b248430c66308578b59cf4f5d"
 const misfiled = "0664a20b248c0008a252597c55158244"
-
-fn start() -> exec.Child {
-  program = settings.program("PROGRAM") else panic("PROGRAM isn't set")
-  options = exec.Start { output: :pipe, error: :inherit, overrides: exec.any_environment() }
-  :started(server) = exec.start(program, options) else panic("the server didn't start")
-  if Exec.stream(server, :output)?.next() is none { panic("the server didn't start") }
-  server
-}
-
-fn check(holds: Bool, what: Str) {
-  if not holds { panic("expected that {what}") }
-}
-
-// Fails unless the server answers with a 2xx status. An empty reply is read as null.
-fn call(api: web.Client, method: Str, path: Url, body: Str = "") -> json.Doc {
-  reply = api.request(path, web.Request { method, body: :bytes("application/json", body) })
-  json.parse(if reply.body.is_empty() { "null".bytes } else { reply.body[..] })
-}
-
-fn sign_in(name: Str) -> web.Client {
-  url = settings.url("URL") else panic("URL isn't set")
-  guest = web.Client { site: web.site(url) }
-  form = json.object().put("name", name).put("password", "{name} password").finish()
-  token = call(guest, "POST", "/login", form).at("token").text()
-  web.Client { ..guest, auth: web.bearer_from_secret(copy token, url) }
-}
 
 // Returns a post's readers, votes and approval.
 fn reception_of(api: web.Client, id: Str) -> (Int, Int, Int) {
@@ -72,11 +43,8 @@ fn check_counts(api: web.Client, when: Str) {
 }
 
 fn main() {
-  io.make_folders("data")
-  for (name, contents) in old_data { io.save("data/{name}", contents) }
-
-  var server = start()
-  (sian, bob, tom) = (sign_in("sian"), sign_in("bob"), sign_in("tom"))
+  var server = start_on(old_data)
+  (sian, bob, tom) = (log_in("sian"), log_in("bob"), log_in("tom"))
   check_counts(tom, "at first")
   check(own_view(sian, bus) == `{"cy":"unseen","en":"readable","voted":false}`, "her vote has gone")
   check(own_view(bob, bus) == `{"cy":"unseen","en":"readable","voted":true}`, "his stands")
@@ -93,8 +61,7 @@ fn main() {
   _ = call(sian, "PUT", "/me/languages", `{"reads":["cy"]}`)
   check_counts(tom, "after she drops English")
 
-  _ = exec.stop(server, :kill, 0s)
-  server = start()
+  server.restart()
   check_counts(tom, "after a restart")
-  _ = exec.stop(server, :kill, 0s)
+  server.kill()
 }
