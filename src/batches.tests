@@ -2,7 +2,7 @@
 import tasks
 import server/scenarios { Reply, TestClient, kill, set_disk_fault, start, wait }
 import ./helpers {
-  counts_of, is_refused, read_and_vote, sign_up, sign_up_author, state_languages, vote_for,
+  browse, counts_of, is_refused, read_and_vote, sign_up, sign_up_author, state_languages, vote_for,
   write_post,
 }
 import ./main as forum
@@ -14,8 +14,6 @@ fn main() { forum.serve(reading.Batch { views: 2 }) }
 
 // Ann and Bo have both read every post, and Bo has voted for `liked`.
 data History { bo: TestClient, welsh: List<Text>, liked: Text, english: Text }
-
-fn browse(resident: TestClient) -> Reply { resident.post("/show/front-page", "") }
 
 fn history() -> History {
   (ann, bo) = (sign_up("ann", [:cy, :en]), sign_up("bo", [:cy, :en]))

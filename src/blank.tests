@@ -1,7 +1,7 @@
 import server/scenarios
 import ./helpers {
-  appoint_translator, each_text, open_post, post_body, put_translation, sign_up_author, with_server,
-  write_post,
+  appoint_translator, open_post, post_body, put_translation, queued, sign_up_author, with_server,
+  write_post, write_reply,
 }
 
 with scenarios
@@ -23,7 +23,7 @@ fn check_refused(texts: [Text]) {
       }
     }
 
-    expect each_text(tom.get("/translation-queue"), "entries", "post.id") == [id]
+    expect queued(tom, "post.id") == [id]
   })
 }
 
@@ -32,7 +32,7 @@ fn check_kept(texts: [Text]) {
     (sian, tom) = (sign_up_author(), appoint_translator("tom"))
     for text in texts {
       id = write_post(sian, :cy, text)
-      _ = helpers.write_reply(sian, id, :cy, text)
+      _ = write_reply(sian, id, :cy, text)
       expect put_translation(tom, id, :en, text).status() == 204
       shown = tom.post("/show/posts/{id}?language=en&top_reply=true", "")
       expect shown.text_at("language") == "en" and shown.text_at("text") == text

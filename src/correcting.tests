@@ -2,8 +2,8 @@ import tasks
 import server/scenarios { TestClient, anonymous, kill, start, wait }
 import ./helpers {
   appoint_translator, correct_post, counts_of, is_refused, open_post, own_view, put_translation,
-  read_and_vote, sign_in, sign_up, sign_up_author, state_languages, vote_for, with_server,
-  write_post, write_reply,
+  read_and_vote, read_queue, sign_in, sign_up, sign_up_author, state_languages, times_saved,
+  vote_for, with_server, write_post, write_reply,
 }
 
 with scenarios
@@ -41,7 +41,7 @@ test "a corrected post is counted and queued by those who read its true language
 
     expect counts_of(tom, id) == (5, 4)
     expect tom.get("/posts/{id}/reception").int_at("reception.approval") == 368_524
-    queue = tom.get("/translation-queue")
+    queue = read_queue(tom)
     expect queue.int_at("entries.size") == 1 and queue.text_at("entries.0.into") == "en"
     expect queue.int_at("entries.0.locked_out") == 20
     expect queue.int_at("entries.0.priority") == 7_370_480
@@ -69,10 +69,10 @@ test "a corrected post can be translated, and then its language is fixed" {
     Slip { id, tom, .. } = corrected_slip()
     expect put_translation(tom, id, :en, "We need a late bus").status() == 204
 
-    before = helpers.times_saved(id)
+    before = times_saved(id)
     expect is_refused(correct_post(tom, id, :en), 409, "already_translated")
     expect correct_post(tom, id, :cy).status() == 204
-    expect helpers.times_saved(id) == before
+    expect times_saved(id) == before
   })
 }
 
@@ -150,7 +150,7 @@ test "a corrected reply keeps all but its language, and its author still doesn't
       expect after.json_at(field) == before.json_at(field)
     }
 
-    queue = tom.get("/translation-queue")
+    queue = read_queue(tom)
     expect queue.text_at("entries.0.context.1.language") == "cy"
     expect queue.json_at("entries.0.context.1.needs_translation") == "true"
   })
@@ -207,7 +207,7 @@ test "whatever fails, a correction is saved whole or not at all, and is kept onc
     reply = simulate(() => correct_post(tom, id, :cy))
 
     wait(10s)  // If the connection broke, the server may still be at work.
-    is_corrected = tom.get("/translation-queue").text_at("entries.0.post.language") == "cy"
+    is_corrected = read_queue(tom).text_at("entries.0.post.language") == "cy"
     if reply.end is :status(204) { expect is_corrected }
     expect counts_of(tom, id) == if is_corrected { (1, 0) } else { (2, 0) }
     expect own_view(bob, id).contains(`"en":"unseen"`) == is_corrected

@@ -2,32 +2,12 @@
 import tasks
 import server/scenarios { Reply, TestClient, anonymous, wait }
 import ./helpers {
-  appoint_translator, correct_post, counts_of, each_text, hearing_status, is_refused, move_to_age,
-  open_post, own_view, put_translation, read_and_vote, sign_in, sign_up, sign_up_author,
-  state_languages, vote_for, with_server, write_post, write_reply,
+  Forum, browse, correct_post, counts_of, each_text, forum, hearing_status, is_refused, move_to_age,
+  open_post, own_view, put_translation, queued, read_and_vote, sign_in, sign_up, sign_up_author,
+  state_languages, unseen, vote_for, with_server, write_post, write_reply,
 }
 
 with scenarios
-
-data Forum {
-  sian: TestClient,
-  huw: TestClient,
-  bob: TestClient,
-  eve: TestClient,
-  mair: TestClient,
-  tom: TestClient,
-}
-
-fn forum() -> Forum {
-  Forum {
-    sian: sign_up_author(),
-    huw: sign_up("huw", [:cy, :en]),
-    bob: sign_up("bob", [:en]),
-    eve: sign_up("eve", [:en]),
-    mair: sign_up("mair", [:cy]),
-    tom: appoint_translator("tom"),
-  }
-}
 
 fn ask(resident: TestClient, query: Str = "") -> Reply {
   resident.post("/show/hearing?{query}", "")
@@ -50,7 +30,7 @@ test "a hearing leads with the post that most residents can't read, and makes it
     expect ask(huw).body == `{"posts":[]}`
     expect texts(ask(mair)) == ["C"]
     expect texts(ask(bob)) == ["B"] and vote_for(bob, b).status() == 204
-    expect own_view(bob, c) == `{"cy":"unseen","en":"unseen","voted":false}`
+    expect own_view(bob, c) == unseen
   })
 }
 
@@ -87,7 +67,7 @@ test "of ten residents who ask at once, one becomes a post's twentieth reader" {
     expect standing_of(readers[0], id) == (19, "waiting")
     others = List.filled_by(10, i => i).filter(i => sizes[i] == 0)
     expect texts(ask(askers[others[0]])) == ["A"]
-    _ = askers[others[1]].post("/show/front-page", "")
+    _ = browse(askers[others[1]])
     expect standing_of(readers[0], id) == (21, "heard")
   })
 }
@@ -116,9 +96,9 @@ test "a post is offered until it's seven days old, and then stays in the lists a
 
     move_to_age(bob, id, 604_800)
     expect texts(ask(huw)) == [] and hearing_status(huw, id) == "lapsed"
-    listed = huw.post("/show/front-page", "")
+    listed = browse(huw)
     expect texts(listed) == ["A"] and listed.int_at("posts.0.reception.age_seconds") == 604_800
-    expect each_text(tom.get("/translation-queue"), "entries", "post.id") == [id]
+    expect queued(tom, "post.id") == [id]
     expect put_translation(tom, id, :cy, "A yn Gymraeg").status() == 204
     expect texts(ask(mair)) == []
   })

@@ -5,13 +5,9 @@ import server/scenarios { Reply, TestClient, anonymous, as_user, checkpoint, mov
 import ./languages { Language }
 import ./main
 
-pub fn with_server(scene: fn()) {
-  scenarios.run(
-    main.main,
-    settings: ["ADMIN_NAME=council", "ADMIN_PASSWORD=council password"],
-    scene,
-  )
-}
+pub const admin_settings: [Str] = ["ADMIN_NAME=council", "ADMIN_PASSWORD=council password"]
+
+pub fn with_server(scene: fn()) { scenarios.run(main.main, settings: admin_settings, scene) }
 
 fn credentials(name: Str) -> json.Writer {
   json.object().put("name", name).put("password", "{name} password")
@@ -36,6 +32,26 @@ pub fn appoint_translator(name: Str) -> TestClient {
   translator
 }
 
+pub data Forum {
+  sian: TestClient,
+  huw: TestClient,
+  bob: TestClient,
+  eve: TestClient,
+  mair: TestClient,
+  tom: TestClient,
+}
+
+pub fn forum() -> Forum {
+  Forum {
+    sian: sign_up_author(),
+    huw: sign_up("huw", [:cy, :en]),
+    bob: sign_up("bob", [:en]),
+    eve: sign_up("eve", [:en]),
+    mair: sign_up("mair", [:cy]),
+    tom: appoint_translator("tom"),
+  }
+}
+
 pub fn post_body(language: Language, text: Str) -> Text {
   json.object().put("language", language).put("text", text).finish()
 }
@@ -47,6 +63,8 @@ pub fn write_post(author: TestClient, language: Language, text: Str) -> Text {
 
 pub fn open_post(resident: TestClient, id: Str) -> Reply { resident.post("/show/posts/{id}", "") }
 
+pub fn browse(resident: TestClient) -> Reply { resident.post("/show/front-page", "") }
+
 // Returns a post's readers and its votes.
 pub fn counts_of(resident: TestClient, id: Str) -> (Int, Int) {
   reply = resident.get("/posts/{id}/reception")
@@ -57,6 +75,9 @@ pub fn counts_of(resident: TestClient, id: Str) -> (Int, Int) {
 pub fn own_view(resident: TestClient, id: Str) -> Text {
   resident.get("/posts/{id}/reception").json_at("you")
 }
+
+// What `own_view` returns for a post that the resident hasn't been shown.
+pub const unseen = `{"cy":"unseen","en":"unseen","voted":false}`
 
 // Returns `waiting`, `heard` or `lapsed`.
 pub fn hearing_status(resident: TestClient, id: Str) -> Text {
@@ -102,6 +123,13 @@ pub fn correct_post(translator: TestClient, id: Str, language: Language) -> Repl
 
 pub fn withdraw_translation(translator: TestClient, id: Str) -> Reply {
   translator.delete("/posts/{id}/translation")
+}
+
+pub fn read_queue(translator: TestClient) -> Reply { translator.get("/translation-queue") }
+
+// Returns one field of each entry on the queue's first page.
+pub fn queued(translator: TestClient, field: Str) -> List<Text> {
+  each_text(read_queue(translator), "entries", field)
 }
 
 // Counts the writes to disk that have had this text. A post's id is in each of its rows and views,

@@ -1,14 +1,14 @@
 import tasks
 import server/scenarios { TestClient, day, move_clock }
 import ./helpers {
-  counts_of, each_text, read_and_vote, sign_up, sign_up_author, with_server, write_post,
+  browse, counts_of, each_text, read_and_vote, sign_up, sign_up_author, with_server, write_post,
   write_reply,
 }
 
 with scenarios
 
 fn front_page_of(resident: TestClient) -> List<Text> {
-  each_text(resident.post("/show/front-page", ""), "posts", "text")
+  each_text(browse(resident), "posts", "text")
 }
 
 test "a Welsh post that its few readers like leads an English one with more votes" {

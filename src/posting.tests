@@ -1,7 +1,9 @@
 import server/saved_state
 import server/saved_state_disk
 import server/scenarios { kill, run_command, start }
-import ./helpers { post_body, sign_up, with_server, write_post, write_reply }
+import ./helpers {
+  browse, each_text, post_body, sign_in, sign_up, with_server, write_post, write_reply,
+}
 import ./main as forum
 
 with scenarios
@@ -31,8 +33,8 @@ test "a post is saved once for each idempotency key, and survives a crash" {
     kill()
     expect run_command("count-rows").stdout == "posts: 1, texts: 1\n"
     start([])
-    page = helpers.sign_in("ann").post("/show/front-page", "")
-    expect helpers.each_text(page, "posts", "text") == ["Bore da"]
+    page = browse(sign_in("ann"))
+    expect each_text(page, "posts", "text") == ["Bore da"]
   })
 }
 

@@ -3,8 +3,8 @@
 import server/scenarios { Reply, TestClient, anonymous, checkpoint }
 import server/two_worlds
 import ./helpers {
-  appoint_translator, open_post, read_and_vote, sign_in, sign_up, state_languages, vote_for,
-  with_server, write_post, write_reply,
+  appoint_translator, browse, correct_post, open_post, put_translation, read_and_vote, sign_in,
+  sign_up, state_languages, vote_for, with_server, write_post, write_reply,
 }
 
 with scenarios
@@ -43,8 +43,6 @@ test "nobody else can tell which of two readers voted" {
     )
   })
 }
-
-fn browse(resident: TestClient) -> Reply { resident.post("/show/front-page", "") }
 
 test "nobody else can tell which of two residents read the front page" {
   two_worlds.run(with_server, worlds => {
@@ -87,7 +85,7 @@ fn read_version(resident: TestClient, id: Str, language: Str) -> Reply {
 test "nobody else can tell which version a resident read, short of withdrawing one" {
   two_worlds.run(with_server, except: ["DELETE /posts/:id/translation"], worlds => {
     Forum { bo, outsiders, thread, .. } = forum()
-    expect helpers.put_translation(outsiders[1], thread, :en, "Good morning").status() == 204
+    expect put_translation(outsiders[1], thread, :en, "Good morning").status() == 204
     _ = worlds.secretly_either(
       bo,
       outsiders,
@@ -105,7 +103,7 @@ fn split_versions(id: Str, welsh_reader: TestClient, english_reader: TestClient)
 test "nobody else can tell which of two residents read the translation, even by withdrawing it" {
   two_worlds.run(with_server, worlds => {
     Forum { bo, cai, outsiders, thread } = forum()
-    expect helpers.put_translation(outsiders[1], thread, :en, "Good morning").status() == 204
+    expect put_translation(outsiders[1], thread, :en, "Good morning").status() == 204
     _ = worlds.secretly_either(
       bo,
       outsiders,
@@ -140,7 +138,7 @@ fn correct_after_splitting(
 ) -> Reply {
   reply = split_languages(welsh_reader, english_reader)
   for resident in [welsh_reader, english_reader] { _ = open_post(resident, id) }
-  expect helpers.correct_post(tom, id, :en).status() == 204
+  expect correct_post(tom, id, :en).status() == 204
   reply
 }
 

@@ -1,15 +1,11 @@
 import server/scenarios { TestClient }
 import ./helpers {
-  appoint_translator, counts_of, each_text, put_translation, read_and_vote, sign_up, sign_up_author,
-  state_languages, with_server, write_post, write_reply,
+  appoint_translator, counts_of, each_text, put_translation, queued, read_and_vote, read_queue,
+  sign_up, sign_up_author, state_languages, with_server, write_post, write_reply,
 }
 import ./state { Post }
 
 with scenarios
-
-fn queue_of(translator: TestClient) -> List<Text> {
-  each_text(translator.get("/translation-queue"), "entries", "post.text")
-}
 
 test "the queue is led by promising posts that many residents can't read" {
   with_server(() => {
@@ -22,16 +18,16 @@ test "the queue is led by promising posts that many residents can't read" {
     for resident in english_readers { read_and_vote(resident, english) }
 
     // The English post is better liked, but only Ann is missing it.
-    expect queue_of(tom) == ["poblogaidd", "popular", "newydd"]
-    queue = tom.get("/translation-queue")
+    expect queued(tom, "post.text") == ["poblogaidd", "popular", "newydd"]
+    queue = read_queue(tom)
     expect queue.text_at("entries.0.into") == "en" and queue.int_at("entries.0.locked_out") == 3
     expect queue.int_at("entries.0.priority") == 600_000
     expect queue.int_at("entries.1.priority") == 428_571
 
     state_languages(ann, [:cy, :en])
-    expect queue_of(tom) == ["poblogaidd", "newydd", "popular"]
+    expect queued(tom, "post.text") == ["poblogaidd", "newydd", "popular"]
     _ = put_translation(tom, welsh, :en, "popular too")
-    expect queue_of(tom) == ["newydd", "popular"]
+    expect queued(tom, "post.text") == ["newydd", "popular"]
   })
 }
 
@@ -45,7 +41,7 @@ test "a reply comes with all that it answers, marked where that needs translatin
     read_and_vote(tom, write_reply(sign_up_author(), answer, :cy, "ac eto"))
     _ = put_translation(tom, thread, :en, "topic")
 
-    queue = tom.get("/translation-queue")
+    queue = read_queue(tom)
     expect queue.text_at("entries.0.post.text") == "ac eto"
     expect each_text(queue, "entries.0.context", "text") == ["pwnc", "question", "ateb"]
     expect queue.text_at("entries.0.context.0.translation") == "topic"
@@ -57,10 +53,10 @@ test "a reply comes with all that it answers, marked where that needs translatin
 test "only translators see the queue, and it counts as no showing" {
   with_server(() => {
     (ann, tom) = (sign_up("ann", [:cy, :en]), appoint_translator("tom"))
-    expect queue_of(tom) == []
+    expect queued(tom, "post.text") == []
     id = write_post(ann, :cy, "Bore da")
-    expect ann.get("/translation-queue").status() == 403
-    expect queue_of(tom) == ["Bore da"] and counts_of(tom, id) == (0, 0)
+    expect read_queue(ann).status() == 403
+    expect queued(tom, "post.text") == ["Bore da"] and counts_of(tom, id) == (0, 0)
   })
 }
 

@@ -1,7 +1,7 @@
 import tasks
 import server/scenarios
 import ./helpers {
-  counts_of, open_post, read_and_vote, sign_up, sign_up_author, state_languages, vote_for,
+  browse, counts_of, open_post, read_and_vote, sign_up, sign_up_author, state_languages, vote_for,
   with_server, write_post,
 }
 
@@ -27,7 +27,7 @@ test "dropping a language stops its showings counting, but votes stand" {
     sian = sign_up_author()
     (passed_over, liked) = (write_post(sian, :cy, "Bore da"), write_post(sian, :cy, "Nos da"))
     english = write_post(sian, :en, "Hello")
-    for resident in [ann, bo] { _ = resident.post("/show/front-page", "") }
+    for resident in [ann, bo] { _ = browse(resident) }
     read_and_vote(bo, liked)
 
     state_languages(bo, [:en])

@@ -3,7 +3,8 @@
 import json
 import server/scenarios { Reply, TestClient, kill, start }
 import ./helpers {
-  appoint_translator, is_refused, post_body, sign_up_author, write_post, write_reply,
+  admin_settings, appoint_translator, is_refused, post_body, sign_up_author, times_saved,
+  write_post, write_reply,
 }
 import ./languages { Language }
 import ./main as forum
@@ -52,7 +53,7 @@ fn send(by: TestClient, ids: [Text], write: Write) -> Reply {
 }
 
 fn check_repeats(writes: [Write], other: Write) {
-  scenarios.run(main, settings: ["ADMIN_NAME=council", "ADMIN_PASSWORD=council password"], () => {
+  scenarios.run(main, settings: admin_settings, () => {
     (sian, tom) = (sign_up_author(), appoint_translator("tom"))
     ids = List.filled_by(4, i => write_post(sian, Language.all[i % 2], "Thread"))
     for id in ids { _ = write_reply(sian, id, :en, "Reply") }
@@ -64,7 +65,7 @@ fn check_repeats(writes: [Write], other: Write) {
     kill()
     start([])
 
-    before = helpers.times_saved("")  // This counts every write.
+    before = times_saved("")  // This counts every write.
     for i, first in firsts {
       if first.status() >= 400 { continue }
       again = send(keyed[i], ids, writes[i])
@@ -73,7 +74,7 @@ fn check_repeats(writes: [Write], other: Write) {
         expect is_refused(send(keyed[i], ids, other), 409, "key_reused")
       }
 
-      expect helpers.times_saved("") == before
+      expect times_saved("") == before
     }
   })
 }

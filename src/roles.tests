@@ -1,5 +1,7 @@
 import server/scenarios
-import ./helpers { appoint_translator, sign_in, sign_up, with_server }
+import ./helpers {
+  appoint_translator, browse, read_queue, sign_in, sign_up, state_languages, with_server,
+}
 
 with scenarios
 
@@ -21,16 +23,16 @@ test "only the admin appoints and dismisses translators" {
 test "the admin states their languages before taking part" {
   with_server(() => {
     council = sign_in("council")
-    refused = council.post("/show/front-page", "")
+    refused = browse(council)
     expect refused.status() == 409 and refused.contains("no_languages")
-    helpers.state_languages(council, [:cy])
-    expect council.post("/show/front-page", "").status() == 200
+    state_languages(council, [:cy])
+    expect browse(council).status() == 200
   })
 }
 
 test "a resident whose name looks like an email address can be appointed" {
   with_server(() => {
-    expect appoint_translator("tom@example.com").get("/translation-queue").status() == 200
+    expect read_queue(appoint_translator("tom@example.com")).status() == 200
   })
 }
 
@@ -39,10 +41,10 @@ test "a late repeat of an appointment doesn't undo a dismissal" {
     (huw, council) = (sign_up("huw", [:cy, :en]), sign_in("council"))
     with_key = council.with_header("idempotency-key", "a")
     expect with_key.put("/translators/huw", "").status() == 204
-    expect huw.get("/translation-queue").status() == 200
+    expect read_queue(huw).status() == 200
 
     expect council.delete("/translators/huw").status() == 204
     expect with_key.put("/translators/huw", "").status() == 204
-    expect huw.get("/translation-queue").status() == 403
+    expect read_queue(huw).status() == 403
   })
 }

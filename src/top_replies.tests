@@ -2,33 +2,20 @@
 import tasks
 import server/scenarios { Reply, TestClient, anonymous, move_clock, wait }
 import ./helpers {
-  appoint_translator, counts_of, each_text, is_refused, open_post, own_view, put_translation,
-  read_and_vote, sign_in, sign_up, sign_up_author, vote_for, with_server, write_post, write_reply,
+  Forum, counts_of, each_text, forum, is_refused, open_post, own_view, put_translation,
+  read_and_vote, sign_in, sign_up, unseen, vote_for, with_server, write_post, write_reply,
 }
 
 with scenarios
-
-data Forum { sian: TestClient, huw: TestClient, bob: TestClient, eve: TestClient }
-
-fn forum() -> Forum {
-  Forum {
-    sian: sign_up_author(),
-    huw: sign_up("huw", [:cy, :en]),
-    bob: sign_up("bob", [:en]),
-    eve: sign_up("eve", [:en]),
-  }
-}
 
 // Calls a /show route, and asks for top replies.
 fn ask(resident: TestClient, path: Str, query: Str = "") -> Reply {
   resident.post("/show/{path}?top_reply=true&{query}", "")
 }
 
-const unseen = `{"cy":"unseen","en":"unseen","voted":false}`
-
 test "a post is opened with its best reply, whose reception is from just before" {
   with_server(() => {
-    Forum { sian, huw, bob, eve } = forum()
+    Forum { sian, huw, bob, eve, .. } = forum()
     a = write_post(bob, :en, "A")
     (r, s) = (write_reply(eve, a, :en, "R"), write_reply(sian, a, :en, "S"))
     read_and_vote(bob, r)
@@ -90,7 +77,7 @@ test "the usual words for true and false are taken for them" {
 
 test "the front page has the newer of two replies that tie, and only that one can be voted for" {
   with_server(() => {
-    Forum { sian, huw, bob, eve } = forum()
+    Forum { sian, huw, bob, eve, .. } = forum()
     a = write_post(bob, :en, "A")
     (r, s) = (write_reply(eve, a, :en, "R"), write_reply(sian, a, :en, "S"))
 
@@ -105,7 +92,7 @@ test "the front page has the newer of two replies that tie, and only that one ca
 
 test "a liked reply leads until a new one scores more" {
   with_server(() => {
-    Forum { sian, huw, bob, eve } = forum()
+    Forum { sian, huw, bob, eve, .. } = forum()
     a = write_post(bob, :en, "A")
     read_and_vote(bob, write_reply(eve, a, :en, "liked"))
     move_clock(48h)
@@ -124,13 +111,13 @@ fn leading_version(page: Reply) -> (Text, Text) {
 
 test "a top reply's version is chosen as any post's is, and only counts if it can be read" {
   with_server(() => {
-    Forum { sian, huw, bob, eve } = forum()
+    Forum { sian, huw, bob, eve, tom, .. } = forum()
     w = write_reply(sian, write_post(bob, :en, "A"), :cy, "Cytuno")
     expect leading_version(ask(eve, "front-page")) == ("Cytuno", "false")
     expect counts_of(eve, w) == (0, 0)
     expect own_view(eve, w) == `{"cy":"unreadable","en":"unseen","voted":false}`
 
-    expect put_translation(appoint_translator("tom"), w, :en, "Agreed").status() == 204
+    expect put_translation(tom, w, :en, "Agreed").status() == 204
     expect leading_version(ask(eve, "front-page")) == ("Agreed", "true")
     expect counts_of(eve, w) == (1, 0)
     expect leading_version(ask(huw, "front-page", "language=en")) == ("Agreed", "true")
@@ -143,7 +130,7 @@ test "a top reply's version is chosen as any post's is, and only counts if it ca
 
 test "a top reply has none of its own, until it's listed or opened" {
   with_server(() => {
-    Forum { sian, huw, bob, eve } = forum()
+    Forum { sian, huw, bob, eve, .. } = forum()
     a = write_post(bob, :en, "A")
     r = write_reply(eve, a, :en, "R")
     s = write_reply(sian, r, :en, "S")
@@ -180,7 +167,7 @@ test "a list sends and records no top reply unless it's asked to" {
 
 test "top replies take up none of a page, and come again under its idempotency key" {
   with_server(() => {
-    Forum { sian, huw, bob, eve } = forum()
+    Forum { sian, huw, bob, eve, .. } = forum()
     ids = ["A", "B", "C"].map(text => write_post(bob, :en, text))
     replies = ids.map(id => write_reply(eve, id, :en, "Eve's"))
     with_key = huw.with_header("idempotency-key", "k")
@@ -205,7 +192,7 @@ test "top replies take up none of a page, and come again under its idempotency k
 
 test "being sent a top reply isn't a visit to its list" {
   with_server(() => {
-    Forum { sian, huw, bob, eve } = forum()
+    Forum { sian, huw, bob, eve, .. } = forum()
     a = write_post(bob, :en, "A")
     replies = ["R", "S"].map(text => write_reply(eve, a, :en, text))
     for id in replies { read_and_vote(sian, id) }
@@ -227,7 +214,7 @@ test "being sent a top reply isn't a visit to its list" {
 
 test "requests that race count each resident once, and each sees the readers before it" {
   with_server(() => {
-    Forum { sian, huw, bob, eve } = forum()
+    Forum { sian, huw, bob, eve, .. } = forum()
     a = write_post(bob, :en, "A")
     r = write_reply(eve, a, :en, "R")
     requests = [(huw, "front-page"), (huw, "posts/{a}"), (sian, "front-page")]

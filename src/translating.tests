@@ -1,7 +1,7 @@
 import server/scenarios
 import ./helpers {
-  appoint_translator, counts_of, open_post, put_translation, read_and_vote, sign_in, sign_up,
-  sign_up_author, state_languages, vote_for, with_server, write_post,
+  appoint_translator, browse, counts_of, open_post, put_translation, read_and_vote, sign_in,
+  sign_up, sign_up_author, state_languages, vote_for, with_server, write_post,
 }
 
 with scenarios
@@ -16,7 +16,7 @@ test "each resident gets a version that they read, and votes are pooled" {
     expect counts_of(ann, id) == (1, 1)
     expect vote_for(bo, id).status() == 409  // He has only been shown the Welsh so far.
 
-    english = bo.post("/show/front-page", "")
+    english = browse(bo)
     expect english.text_at("posts.0.text") == "Good morning"
     expect english.text_at("posts.0.language") == "en"
     expect english.text_at("posts.0.translator") == "tom"

@@ -1,8 +1,8 @@
 // test/upgrade.stet says what's in the old data, and signs in as its residents, which a scene
 // can't.
 import time
-import server/scenarios { checkpoint, kill, move_clock, set_disk_fault, start, stored_rows }
-import ./helpers { each_text, sign_in, sign_up }
+import server/scenarios { checkpoint, kill, move_clock, start }
+import ./helpers { browse, each_text, sign_in, sign_up }
 import ./main
 
 with scenarios
@@ -23,7 +23,7 @@ test "whatever fails as old data is opened, each author is taken out of the coun
     kill()
     start([])
 
-    page = sign_up("ann", [:en]).post("/show/front-page", "")
+    page = browse(sign_up("ann", [:en]))
     expect each_text(page, "posts", "text")
       == ["Empty the bins", "We need a late bus", "Vote for me"]
     expect List.filled_by(3, i => page.int_at("posts.{i}.reception.readers")) == [1, 2, 0]
@@ -37,7 +37,7 @@ test "posts in old data wait for a hearing, by their counts without their author
     ann = sign_up("ann", [:en])
     expect ann.post("/show/hearing", "").int_at("posts.size") == 0  // They have lapsed.
 
-    posted = sign_up("cai", [:cy]).post("/show/front-page", "").text_at("posts.0.posted")
+    posted = browse(sign_up("cai", [:cy])).text_at("posts.0.posted")
     that_day = time.parse(posted) else panic("it's a time")
     move_clock(that_day + 1h - Moment.from_ms(checkpoint().at))
     expect each_text(sign_in("ann").post("/show/hearing", ""), "posts", "text")

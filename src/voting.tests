@@ -1,8 +1,9 @@
 import tasks
 import server/scenarios
 import ./helpers {
-  appoint_translator, counts_of, each_text, is_refused, open_post, own_view, put_translation,
-  read_and_vote, sign_up, sign_up_author, vote_for, with_server, write_post,
+  appoint_translator, browse, counts_of, each_text, is_refused, open_post, own_view,
+  put_translation, read_and_vote, sign_up, sign_up_author, times_saved, vote_for, with_server,
+  write_post,
 }
 
 with scenarios
@@ -44,7 +45,7 @@ test "an author is shown their post, but is never its reader or voter, though it
     id = write_post(sian, :cy, "Mae angen bws hwyr")
     expect is_refused(vote_for(sian, id), 409, "own_post")
 
-    expect each_text(sian.post("/show/front-page", ""), "posts", "id") == [id]
+    expect each_text(browse(sian), "posts", "id") == [id]
     expect counts_of(sian, id) == (0, 0)
     expect own_view(sian, id) == `{"cy":"readable","en":"unseen","voted":false}`
     expect is_refused(vote_for(sian, id), 409, "own_post")
@@ -68,9 +69,9 @@ test "an author's taking a vote back changes nothing, whether or not they've bee
     read_and_vote(sign_up("ann", [:cy]), id)
     if is_shown { _ = open_post(sian, id) }
 
-    before = helpers.times_saved(id)
+    before = times_saved(id)
     expect sian.delete("/posts/{id}/vote").status() == 204
-    expect helpers.times_saved(id) == before
+    expect times_saved(id) == before
   })
 }
 

@@ -2,17 +2,11 @@ import tasks
 import server/scenarios { TestClient, anonymous, kill, start, wait }
 import ./helpers {
   appoint_translator, correct_post, counts_of, each_text, hearing_status, is_refused, open_post,
-  own_view, put_translation, read_and_vote, sign_in, sign_up, sign_up_author, state_languages,
-  vote_for, with_server, withdraw_translation, write_post,
+  own_view, put_translation, queued, read_and_vote, sign_in, sign_up, sign_up_author,
+  state_languages, times_saved, unseen, vote_for, with_server, withdraw_translation, write_post,
 }
 
 with scenarios
-
-const unseen = `{"cy":"unseen","en":"unseen","voted":false}`
-
-fn queued(translator: TestClient, field: Str) -> List<Text> {
-  each_text(translator.get("/translation-queue"), "entries", field)
-}
 
 test "a withdrawn translation's readers stop counting, but for a voter while their vote stands" {
   with_server(() => {
@@ -69,7 +63,7 @@ test "a withdrawal is refused as a correction is, and changes nothing if there's
     (a, b) = (write_post(sian, :cy, "A"), write_post(sian, :cy, "B"))
     _ = put_translation(tom, a, :en, "A")
     for id in [a, b] { _ = open_post(huw, id) }
-    before = [a, b].map(id => helpers.times_saved(id))
+    before = [a, b].map(id => times_saved(id))
 
     expect withdraw_translation(anonymous(), a).status() == 401
     expect withdraw_translation(huw, a).status() == 403
@@ -85,7 +79,7 @@ test "a withdrawal is refused as a correction is, and changes nothing if there's
     state_languages(tom, [:cy, :en])
     _ = council.delete("/translators/tom")
     expect withdraw_translation(tom, a).status() == 403
-    expect [a, b].map(id => helpers.times_saved(id)) == before
+    expect [a, b].map(id => times_saved(id)) == before
       and open_post(huw, a).json_at("is_translated") == "true"
     expect counts_of(huw, a) == (1, 0) and counts_of(huw, b) == (1, 0)
 
