@@ -6,11 +6,11 @@ import ./helpers {
   write_post,
 }
 import ./main as forum
-import ./reading
+import ./changing_languages
 
 with scenarios
 
-fn main() { forum.serve(reading.Batch { views: 2 }) }
+fn main() { forum.serve(changing_languages.Batch { views: 2 }) }
 
 // Ann and Bo have both read every post, and Bo has voted for `liked`.
 data History { bo: TestClient, welsh: List<Text>, liked: Text, english: Text }

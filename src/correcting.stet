@@ -4,7 +4,7 @@ import json { Json }
 import server/http { Request, Response }
 import server/verbs { Verbs }
 import ./languages { Language }
-import ./reading { is_no_worse_off }
+import ./changing_languages { is_no_worse_off }
 import ./roles { Translator }
 import ./state { database, Post, State }
 import ./translating

@@ -6,7 +6,7 @@ import server/verbs { Verbs }
 import ./answers
 import ./queue
 import ./ranking { Count }
-import ./ranks
+import ./list_index
 import ./showing { SentPost }
 import ./state { database, front_page, Post, State }
 import ./top_replies { Pick }
@@ -18,7 +18,7 @@ pub fn add_routes(edit router: http.Router<Text>) {
 }
 
 spec fn is_waiting_in(state: State, parent: Str, now: Moment, id: Str) -> Bool {
-  ranks.is_in_list(state, parent, id)
+  list_index.is_in_list(state, parent, id)
     and state.posts.row(id) is some(post)
     and post.counts.readers < 20
     and now.seconds() - post.posted.seconds() < 604_800

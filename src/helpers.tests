@@ -139,3 +139,6 @@ pub fn times_saved(text: Str) -> Int {
   expect count > 0
   count
 }
+
+// Counts all the writes to disk, since each has the empty text in it.
+pub fn disk_writes() -> Int { times_saved("") }

@@ -7,7 +7,7 @@ import server/verbs { Verbs }
 import ./answers
 import ./languages { Language }
 import ./ranking
-import ./ranks { crowd_out, is_in_list, is_in_order, key_of, Rank }
+import ./list_index { crowd_out, is_in_list, is_in_order, key_of, Rank }
 import ./showing { SentPost }
 import ./state { database, front_page, State }
 import ./top_replies
@@ -65,7 +65,7 @@ fn cursor_for(edit state: State, resident_id: Str, from: Text?) -> Cursor {
   }
 
   state.last_visits.put(resident_id, last_visit + 1)
-  Cursor { place: PageOfVisit { visit: last_visit + 1, page: 0 }, below: ranks.top }
+  Cursor { place: PageOfVisit { visit: last_visit + 1, page: 0 }, below: list_index.top }
 }
 
 fn was_listed(state: State, resident_id: Str, id: Str, place: PageOfVisit) -> Bool {
@@ -93,7 +93,7 @@ fn first_due(state: State, resident_id: Str, parent: Text, at: Cursor, count: Si
 
   var reach = count
   loop {
-    ids = ranks.ranked(state, parent, at.below, reach)
+    ids = list_index.ranked(state, parent, at.below, reach)
     due = ids.filter(id => not was_listed(state, resident_id, id, at.place))
     if due.size >= count or ids.size < reach { return due }
     reach *= 2
@@ -192,7 +192,7 @@ fn show_at(
   due = first_due(state, resident_id, parent, at, wanted.limit + 1)
   ids = due.first_items(wanted.limit)
   next: Text? = if due.size > wanted.limit {
-    next_text(at.place, ranks.rank_of(state, ids[wanted.limit - 1]))
+    next_text(at.place, list_index.rank_of(state, ids[wanted.limit - 1]))
   } else {
     none
   }

@@ -13,19 +13,19 @@ import server/saved_state
 import server/saved_state_disk
 import ./accounts
 import ./answers
+import ./changing_languages
 import ./correcting
 import ./hearing
+import ./lists
 import ./posting
 import ./privacy
-import ./showing
-import ./voting
-import ./lists
-import ./reading
-import ./roles
 import ./queue
+import ./roles
+import ./showing
 import ./state { database }
 import ./translating
 import ./upgrading
+import ./voting
 import ./withdrawing
 
 fn add_routes(edit router: http.Router<Text>) {
@@ -35,7 +35,7 @@ fn add_routes(edit router: http.Router<Text>) {
   voting.add_routes(edit router)
   lists.add_routes(edit router)
   hearing.add_routes(edit router)
-  reading.add_routes(edit router)
+  changing_languages.add_routes(edit router)
   roles.add_routes(edit router)
   translating.add_routes(edit router)
   withdrawing.add_routes(edit router)
@@ -49,11 +49,11 @@ fn sign_in(request: http.SignInRequest) -> auth.SignIn<Text> {
   members.identify_caller(request, database.members())
 }
 
-fn main() { serve(reading.Batch { views: 1_000 }) }
+fn main() { serve(changing_languages.Batch { views: 1_000 }) }
 
 // HOSTS lists the names that the server answers to, and DATA is the folder for its data. `batch` is
 // a parameter so that tests can fill several with a few views.
-pub fn serve(batch: reading.Batch) {
+pub fn serve(batch: changing_languages.Batch) {
   system.private_file_modes()  // so that this machine's other users can't read what it saves
   host = settings.host("HOST") else "127.0.0.1"
   port = settings.port("PORT") else 8080

@@ -26,7 +26,7 @@ type Action =
   | toggle_top_replies(Who)     // starts or stops asking for them, on every /show route
   | vote(Who, Which)
   | read_and_vote(Who, Which)
-  | withdraw(Who, Which)
+  | unvote(Who, Which)
   | translate(Which)
   | withdraw_translation(Which)
   | correct(Which, Language)
@@ -129,8 +129,8 @@ fn Model.locked_out(self, post: Int) -> Int {
 }
 
 fn Model.queue(self) -> List<Int> {
-  waiting = @indexes().filter(i => not @posts[i].is_translated)
-  waiting
+  untranslated = @indexes().filter(i => not @posts[i].is_translated)
+  untranslated
     .sorted_by(i => (@approval(i) * @locked_out(i), @locked_out(i), @approval(i), i))
     .reversed()
 }
@@ -312,7 +312,9 @@ fn Model.correct(edit self, post: Int, language: Language) {
   }
 }
 
-fn Model.waiting(self) -> List<(Int, Int)> { @queue().map(post => (post, @approval(post))) }
+fn Model.queue_with_approvals(self) -> List<(Int, Int)> {
+  @queue().map(post => (post, @approval(post)))
+}
 
 fn Model.queue_page(self, from: Text?, limit: Int) -> Reply {
   query = if from is some(next) { "&from={next}" } else { "" }
@@ -322,15 +324,15 @@ fn Model.queue_page(self, from: Text?, limit: Int) -> Reply {
 // Goes on with the pass, or begins one, and returns the page's posts. Whatever has happened since
 // the last page, a post that has kept its approval has to come exactly once, and in its turn.
 fn Model.read_queue(edit self, limit: Int) -> List<Int> {
-  waiting = @waiting()
-  pass = @pass.take() else Pass { to_send: waiting }
+  queue = @queue_with_approvals()
+  pass = @pass.take() else Pass { to_send: queue }
   page = @queue_page(pass.from, limit)
   entries = each_text(page, "entries", "post.id").map(id => {
-    waiting.first_where(it => @posts[it.0].id == id) else panic("only waiting posts are queued")
+    queue.first_where(it => @posts[it.0].id == id) else panic("only untranslated posts are queued")
   })
 
   for i, entry in entries { @compare_entry(page, "entries.{i}", entry.0) }
-  expect entries == waiting.filter(it => entries.has(it))
+  expect entries == queue.filter(it => entries.has(it))
   expect not entries.any(it => pass.sent.has(it))
 
   to_send = pass.to_send.filter(it => not entries.has(it))
@@ -338,8 +340,8 @@ fn Model.read_queue(edit self, limit: Int) -> List<Int> {
     expect to_send == [] and entries.size <= limit
   } else {
     expect entries.size == limit
-    last = waiting.find(entries[limit - 1]) else panic("the entries were found there")
-    expect not waiting[..last].any(it => to_send.has(it))
+    last = queue.find(entries[limit - 1]) else panic("the entries were found there")
+    expect not queue[..last].any(it => to_send.has(it))
     @pass = Pass { from: page.text_at("next"), to_send, sent: pass.sent + entries }
   }
 
@@ -347,10 +349,10 @@ fn Model.read_queue(edit self, limit: Int) -> List<Int> {
 }
 
 fn Model.forget_moved_posts(edit self) {
-  waiting = @waiting()
+  queue = @queue_with_approvals()
   if edit @pass is some(pass) {
-    pass.to_send.retain(it => waiting.has(it))
-    pass.sent.retain(it => waiting.has(it))
+    pass.to_send.retain(it => queue.has(it))
+    pass.sent.retain(it => queue.has(it))
   }
 }
 
@@ -377,7 +379,7 @@ fn Model.act(edit self, action: Action) {
       @open(who, which % count, none)
       @vote(who, which % count)
     }
-    :withdraw(who, which) => {
+    :unvote(who, which) => {
       expect @clients[who].delete("/posts/{@posts[which % count].id}/vote").status() == 204
       @votes.retain(it => it != (who, which % count))
     }

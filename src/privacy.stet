@@ -66,14 +66,14 @@ pub fn a_top_reply_keeps_secrets(
   proof_only(before == after)
 }
 
-pub type Vote = unchanged | cast | withdrawn
+pub type Vote = unchanged | cast | taken_back
 
 fn after_voting(state: State, vote: Vote, caller: Str, id: Str) -> State {
   var next = copy state
   match vote {
     :unchanged => {}
     :cast => voting.add_vote(edit next, caller, id)
-    :withdrawn => voting.remove_vote(edit next, caller, id)
+    :taken_back => voting.remove_vote(edit next, caller, id)
   }
 
   next

@@ -1,5 +1,5 @@
 // The translators' queue. Reading it is work and not a verdict, so it counts as no showing.
-// Otherwise the very posts that are waiting here would sink.
+// Otherwise the very posts that need translating would sink.
 part proofs/queue
 
 import json { Json }
@@ -46,7 +46,7 @@ spec fn is_untranslated(state: State, language: Language, id: Str) -> Bool {
 }
 
 // Whether this is an untranslated post, with its true figures.
-spec fn is_waiting(state: State, it: Candidate) -> Bool {
+spec fn is_queued(state: State, it: Candidate) -> Bool {
   is_untranslated(state, it.language, it.id)
     and state.posts.row(it.id) is some(post)
     and it.posted == post.posted
@@ -67,7 +67,7 @@ spec fn is_ahead_of(cursor: Cursor, it: Candidate) -> Bool {
 }
 
 spec fn is_due(state: State, from: Cursor, it: Candidate) -> Bool {
-  is_waiting(state, it) and is_behind(from, it)
+  is_queued(state, it) and is_behind(from, it)
 }
 
 // Whether a post that's due in this language is only left out of `queue` when that has `count`
@@ -129,7 +129,7 @@ fn best_liked(state: State, language: Language, end: IndexEnd?, count: Size) -> 
 }
 
 fn leaders_in(state: State, from: Cursor, language: Language, count: Size) -> List<Candidate> {
-  claim every it in result { is_waiting(state, it) and not is_ahead_of(from, it) }
+  claim every it in result { is_queued(state, it) and not is_ahead_of(from, it) }
   claim misses_none(state, from, language, result, count)
 
   end = index_end(language, from.last_sent(language))
@@ -145,7 +145,7 @@ fn leaders_in(state: State, from: Cursor, language: Language, count: Size) -> Li
 // order is the index's, so only that many of each language have to be compared.
 fn leaders(state: State, from: Cursor, count: Size) -> List<Candidate> {
   claim result.size <= count and is_in_order(result)
-  claim every it in result { is_waiting(state, it) and not is_ahead_of(from, it) }
+  claim every it in result { is_queued(state, it) and not is_ahead_of(from, it) }
   claim misses_none(state, from, :cy, result, count)
     and misses_none(state, from, :en, result, count)
 

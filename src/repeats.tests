@@ -3,16 +3,16 @@
 import json
 import server/scenarios { Reply, TestClient, kill, start }
 import ./helpers {
-  admin_settings, appoint_translator, is_refused, post_body, sign_up_author, times_saved,
+  admin_settings, appoint_translator, disk_writes, is_refused, post_body, sign_up_author,
   write_post, write_reply,
 }
 import ./languages { Language }
 import ./main as forum
-import ./reading
+import ./changing_languages
 
 with scenarios
 
-fn main() { forum.serve(reading.Batch { views: 1 }) }
+fn main() { forum.serve(changing_languages.Batch { views: 1 }) }
 
 type Which = Int where 0 <= it <= 3
 
@@ -26,7 +26,7 @@ type Write =
   | vote(Which)
   | unvote(Which)
   | translate(Which, Language)
-  | withdraw(Which)
+  | withdraw_translation(Which)
   | correct(Which, Language)
 
 type Writes = List<Write> where it.size <= 12
@@ -46,7 +46,7 @@ fn send(by: TestClient, ids: [Text], write: Write) -> Reply {
     :vote(i) => by.put("/posts/{ids[i]}/vote", "")
     :unvote(i) => by.delete("/posts/{ids[i]}/vote")
     :translate(i, into) => by.put("/posts/{ids[i]}/translation", post_body(into, "Other"))
-    :withdraw(i) => by.delete("/posts/{ids[i]}/translation")
+    :withdraw_translation(i) => by.delete("/posts/{ids[i]}/translation")
     :correct(i, to) =>
       by.put("/posts/{ids[i]}/language", json.object().put("language", to).finish())
   }
@@ -65,7 +65,7 @@ fn check_repeats(writes: [Write], other: Write) {
     kill()
     start([])
 
-    before = times_saved("")  // This counts every write.
+    before = disk_writes()
     for i, first in firsts {
       if first.status() >= 400 { continue }
       again = send(keyed[i], ids, writes[i])
@@ -74,7 +74,7 @@ fn check_repeats(writes: [Write], other: Write) {
         expect is_refused(send(keyed[i], ids, other), 409, "key_reused")
       }
 
-      expect times_saved("") == before
+      expect disk_writes() == before
     }
   })
 }
@@ -90,7 +90,7 @@ test "a repeat of any write gets the first answer, and nothing under its key is 
 test "that holds of writes that changed nothing, or that have since been undone" {
   set_time_limit(120s)
   writes: List<Write> = [
-    :withdraw(0),
+    :withdraw_translation(0),
     :unvote(0),
     :correct(1, :en),
     :restate(:cy),
@@ -100,7 +100,7 @@ test "that holds of writes that changed nothing, or that have since been undone"
     :vote(0),
     :correct(1, :cy),
     :translate(2, :en),
-    :withdraw(2),
+    :withdraw_translation(2),
     :open(3),
     :vote(3),
     :unvote(3),

@@ -1,5 +1,5 @@
 // Choosing the reply that's sent along with a post. `showing.show` sends and records it.
-import ./ranks { is_in_list, key_of }
+import ./list_index { is_in_list, key_of }
 import ./state { State }
 
 // A post that's about to be shown. `top_reply` is none unless the resident asked for top replies,
@@ -35,7 +35,7 @@ pub fn first_reply(state: State, id: Text) -> Text? {
     every other: Text { not is_in_list(state, id, other) }
   }
 
-  ranks.ranked(state, id, ranks.top, 1).first()
+  list_index.ranked(state, id, list_index.top, 1).first()
 }
 
 pub fn pick(state: State, id: Text, wants_top_reply: Bool) -> Pick {

@@ -1,5 +1,5 @@
-// test/upgrade.stet says what's in the old data, and signs in as its residents, which a scene
-// can't.
+// test/upgrade_authors.stet says what's in the old data, and signs in as its residents, which a
+// scene can't.
 import time
 import server/scenarios { checkpoint, kill, move_clock, start }
 import ./helpers { browse, each_text, sign_in, sign_up }

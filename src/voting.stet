@@ -7,7 +7,7 @@ import ./views { View }
 
 pub fn add_routes(edit router: http.Router<Text>) {
   router.write("PUT /posts/:id/vote", vote)
-  router.write("DELETE /posts/:id/vote", withdraw_vote)
+  router.write("DELETE /posts/:id/vote", unvote)
 }
 
 spec fn has_voted(state: State, resident_id: Str, post_id: Str) -> Bool {
@@ -51,7 +51,7 @@ fn vote(caller: SignedIn<Text>, request: Request, id: Str) -> Response {
   })
 }
 
-fn withdraw_vote(caller: SignedIn<Text>, request: Request, id: Str) -> Response {
+fn unvote(caller: SignedIn<Text>, request: Request, id: Str) -> Response {
   database.write(request, caller, (state, tx) => {
     remove_vote(edit state, tx.user_id, id)
     http.empty(204)

@@ -8,7 +8,7 @@ import ./helpers {
 
 with scenarios
 
-test "a vote counts once, and can be withdrawn" {
+test "a vote counts once, and can be taken back" {
   with_server(() => {
     ann = sign_up("ann", [:cy])
     id = write_post(sign_up_author(), :cy, "Bore da")

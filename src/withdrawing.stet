@@ -3,7 +3,7 @@ import server/http { Request, Response }
 import server/verbs { Verbs }
 import ./correcting { counts_against }
 import ./languages { Language }
-import ./reading { is_no_worse_off }
+import ./changing_languages { is_no_worse_off }
 import ./roles { Translator }
 import ./state { database, Post, State }
 import ./translating

@@ -17,8 +17,8 @@ fn longest_body(language: Str, characters: Int) -> Text {
   `{"language":"` + language + `","text":"` + `\ud83d\udc09`.repeat(characters) + `"}`
 }
 
-// Returns the first post's id. `next_waiting` is the post that leads the queue beforehand.
-fn write_longest_thread(author: web.Client, translator: web.Client, next_waiting: Str) -> Text {
+// Returns the first post's id. `next_queued` is the post that leads the queue beforehand.
+fn write_longest_thread(author: web.Client, translator: web.Client, next_queued: Str) -> Text {
   var ids = List<Text>()
   for _ in 0..=deepest_reply {
     path: Url = if ids.last() is some(parent) { "/posts/{parent}/replies" } else { "/posts" }
@@ -29,12 +29,12 @@ fn write_longest_thread(author: web.Client, translator: web.Client, next_waiting
     _ = call(translator, "PUT", "/posts/{id}/translation", longest_body("en", 8_000))
   }
 
-  // The last reply is the newest post that's waiting, and its context alone fills the queue's page.
+  // The last reply is the newest untranslated post, and its context alone fills the queue's page.
   queue = call(translator, "GET", "/translation-queue?limit={largest_page}")
   check(queue.at("entries").items().count() == 1, "the page ends early")
   following = call(translator, "GET", "/translation-queue?from={queue.at("next").text()}")
   check(
-    following.at("entries").item(0).at("post").at("id").text() == next_waiting,
+    following.at("entries").item(0).at("post").at("id").text() == next_queued,
     "the next page follows it",
   )
   check(
@@ -69,9 +69,9 @@ fn check_lists_and_queue() {
   write_most_posts(sian)
 
   // Many of these were posted at the same moment, so only their ids tell them apart.
-  waiting = read_queue(tom)
-  check(waiting.size == most_posts and Set.of(waiting).size == most_posts, "each is queued once")
-  thread = write_longest_thread(join("cai"), tom, waiting[0])
+  queued = read_queue(tom)
+  check(queued.size == most_posts and Set.of(queued).size == most_posts, "each is queued once")
+  thread = write_longest_thread(join("cai"), tom, queued[0])
 
   ids = read_everything(ann)
   check(ids.size == most_posts + 1 and Set.of(ids).size == ids.size, "each thread is shown once")
@@ -79,12 +79,12 @@ fn check_lists_and_queue() {
   _ = call(tom, "PUT", "/posts/{thread}/vote")
 
   // Ann and Tom read both languages, so they still count.
-  for id in waiting {
+  for id in queued {
     _ = call(tom, "PUT", "/posts/{id}/language", `{"language":"en"}`)
   }
 
-  check(readers_of(tom, waiting[0]) == 2, "a correction keeps those who can read the post")
-  for id in waiting {
+  check(readers_of(tom, queued[0]) == 2, "a correction keeps those who can read the post")
+  for id in queued {
     _ = call(tom, "PUT", "/posts/{id}/language", `{"language":"cy"}`)
   }
 
