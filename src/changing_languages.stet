@@ -54,31 +54,47 @@ fn save_languages(edit state: State, tx: Tx, reads: Languages) {
   state.residents.put(tx.user_id, Resident { name: member.name, reads })
 }
 
+// Saves the languages and answers the request, or returns none if there's a backlog to clear first.
+// A repeat is answered from its key here, whatever the backlog.
+fn try_to_save(
+  caller: SignedIn<Text>,
+  request: Request,
+  reads: Languages,
+  batch: Batch,
+) -> Response? {
+  // The store only lets a request write again once it has rolled back and been refused. That
+  // refusal never leaves this function.
+  database.write(request, caller, (state, tx) => {
+    if backlog(state, tx.user_id, reads, batch) is not none {
+      tx.rollback()
+      fail error.conflict(code: "backlog")
+    }
+
+    save_languages(edit state, tx, reads)
+    http.empty(204)
+  }) catch refusal {
+    if refusal.code == "backlog" { return none }
+    fail refusal
+  }
+}
+
+fn discount_one_batch(caller: SignedIn<Text>, reads: Languages, batch: Batch) {
+  database.change(caller, (state, tx) => {
+    if backlog(state, tx.user_id, reads, batch) is some(language) {
+      discount_showings(edit state, tx.user_id, language, batch.views)
+    }
+  })
+}
+
 data Stated is Json { reads: Languages }
 
-// Only `write` can tell whether the request's key has been used, so it's tried before every batch.
+// Only a write can tell whether the request's key has been used, so it's tried before every batch.
 // If the server stops partway, the resident still has their old languages and the key is still
 // unused, so sending the request again finishes the job.
 fn set_languages(caller: SignedIn<Text>, request: Request, stated: Stated) -> Response {
   batch = settings.Given<Batch>.get()
   loop {
-    return database.write(request, caller, (state, tx) => {
-      if backlog(state, tx.user_id, stated.reads, batch) is not none {
-        tx.rollback()  // This lets the request try another write.
-        fail error.conflict(code: "backlog")
-      }
-
-      save_languages(edit state, tx, stated.reads)
-      http.empty(204)
-    }) catch refusal {
-      if refusal.code != "backlog" { fail refusal }
-      database.change(caller, (state, tx) => {
-        if backlog(state, tx.user_id, stated.reads, batch) is some(language) {
-          discount_showings(edit state, tx.user_id, language, batch.views)
-        }
-      })
-
-      continue
-    }
+    if try_to_save(caller, request, stated.reads, batch) is some(response) { return response }
+    discount_one_batch(caller, stated.reads, batch)
   }
 }
