@@ -1,5 +1,7 @@
 // The stored data, and the rules that every change has to follow. Rows are kept in memory,
 // apart from `answers`, and each change is synced to a log on disk before its response is sent.
+part rules/posts, rules/residents, rules/translations, rules/views
+
 import error
 import unicode
 import server/saved_state { Tx }
@@ -120,221 +122,127 @@ pub State is saved_state.Stored {
   keeps_members = true
 
   // This runs after every change, whichever route made it. If a rule is broken, nothing is saved.
-  // Those with a `proved require` are also proved for every route.
+  // Each rule's condition is a function in rules/. Those with a `proved require` are also proved
+  // for every route, which needs that line to be here, and the condition to be `inline`.
   fn rules(before: State, after: State, edit tx: Tx) {
     // A new table won't compile until it's listed here.
-    State { residents, posts, originals, translations, views, last_visits, answers } = after
+    State {
+      residents: _,
+      posts: _,
+      originals: _,
+      translations: _,
+      views: _,
+      last_visits: _,
+      answers: _,
+    } = after
 
-    own_languages = residents.all_changes(before.residents, (id, _, _) => id == tx.user_id)
-    kept_own_languages =
-      tx.keeps_rule("only a resident can state their own languages", own_languages)
-    proved require kept_own_languages
-
-    posts_are_fixed = posts.all_changes(before.posts, (_, was, next) => match (was, next) {
-      (none, some(post)) => post.author == tx.user_id and post.posted == tx.now
-      (some(earlier), some(post)) => post == Post {
-        ..earlier,
-        language: post.language,
-        counts: post.counts,
-        is_translated: post.is_translated,
-      }
-      (_, none) => false
-    })
-
-    kept_posts_are_fixed = tx.keeps_rule("a post keeps its true author and age", posts_are_fixed)
+    // Posts and their texts (rules/posts.stet).
+    kept_posts_are_fixed =
+      tx.keeps_rule("a post keeps its true author and age", posts_are_fixed(before, after, tx))
     proved require kept_posts_are_fixed
 
-    corrected_in_time = posts.all_changes(before.posts, (id, was, next) => {
-      corrected_language(before, after, id) is none
-        or (was?.is_translated == false and next?.is_translated == false)
-    })
+    kept_replies_follow_parents = tx.keeps_rule(
+      "a reply is one step below a post that was already there",
+      replies_follow_parents(before, after),
+    )
+    proved require kept_replies_follow_parents
 
-    kept_corrected_in_time =
-      tx.keeps_rule("a translated post keeps its language", corrected_in_time)
-    proved require kept_corrected_in_time
-
-    corrected_by_translator = posts.all_changes(before.posts, (id, _, _) => {
-      corrected_language(before, after, id) is none
-        or (tx.role >= roles.translator and before.is_bilingual(tx.user_id))
-    })
-
-    tx.guard_rule("only a translator corrects a post's language", corrected_by_translator)
-
-    showings_move_too = posts.all_changes(before.posts, (id, _, _) => {
-      language = corrected_language(before, after, id) else return true
-      after.has_no_showings(id, language.other())
-    })
-
-    tx.guard_rule("a correction leaves no showing in the wrong language", showings_move_too)
-
-    follows_parent = posts.all_changes(before.posts, (_, was, next) => match (was, next) {
-      (none, some(post)) => match post.parent {
-        some(parent) => before.posts.get(parent)?.depth == post.depth - 1
-        none => post.depth == 0
-      }
-      _ => true
-    })
-
-    kept_follows_parent =
-      tx.keeps_rule("a reply is one step below a post that was already there", follows_parent)
-    proved require kept_follows_parent
-
-    words_are_fixed = originals.all_old_rows(before.originals, _ => false)
-    kept_words_are_fixed = tx.keeps_rule("an author's words never change", words_are_fixed)
+    kept_words_are_fixed =
+      tx.keeps_rule("an author's words never change", words_are_fixed(before, after))
     proved require kept_words_are_fixed
 
-    has_words = originals.all_changes(before.originals, (_, _, next) => {
-      not (next is some(text) and is_blank(text))
-    })
-      and translations.all_changes(before.translations, (_, _, next) => {
-        not (next is some(translation) and is_blank(translation.text))
-      })
+    tx.guard_rule("no new text is blank", texts_have_words(before, after))
 
-    tx.guard_rule("no new text is blank", has_words)
+    // Translations, withdrawals and corrections (rules/translations.stet).
+    tx.guard_rule(
+      "only a translator translates, under their own name, or withdraws a translation",
+      translated_by_translator(before, after, tx),
+    )
 
-    by_translator = translations.all_changes(before.translations, (_, _, next) => {
-      tx.role >= roles.translator and (next is none or next?.translator == tx.user_id)
-    })
+    kept_translations_are_marked = tx.keeps_rule(
+      "a post is marked as translated when it has a translation",
+      translations_are_marked(before, after),
+    )
+    proved require kept_translations_are_marked
 
-    tx.guard_rule("only a translator translates, under their own name", by_translator)
+    tx.guard_rule(
+      "a withdrawal leaves no showing of its translation",
+      withdrawn_showings_go(before, after),
+    )
 
-    marks_are_true = posts.all_changes(before.posts, (id, was, next) => {
-      (was?.is_translated else false) == next?.is_translated
-        or next?.is_translated == translations.has(id)
-    })
-      and translations.all_changes(
-        before.translations,
-        (id, _, next) => posts.get(id)?.is_translated == (next is not none),
-      )
-    kept_marks_are_true =
-      tx.keeps_rule("a post is marked as translated when it has a translation", marks_are_true)
-    proved require kept_marks_are_true
+    kept_corrected_in_time =
+      tx.keeps_rule("a translated post keeps its language", corrected_in_time(before, after))
+    proved require kept_corrected_in_time
 
-    showings_go_too = posts.all_changes(before.posts, (id, _, _) => {
-      after.has_no_showings(id, withdrawn_language(before, after, id) else return true)
-    })
+    tx.guard_rule(
+      "only a translator corrects a post's language",
+      corrected_by_translator(before, after, tx),
+    )
 
-    tx.guard_rule("a withdrawal leaves no showing of its translation", showings_go_too)
+    tx.guard_rule(
+      "a correction leaves no showing in the wrong language",
+      corrected_showings_move(before, after),
+    )
 
-    // The rules on views make a post's counts the numbers of different residents who read it, and
-    // who voted for it.
-    own_views = views.all_changes(before.views, ((resident_id, post_id), was, next) => {
-      next?.post == post_id
-        and (resident_id == tx.user_id
-          or (corrected_language(before, after, post_id) is some(language)
-            and was is some(earlier)
-            and next == earlier.corrected_to(language, after.can_read(resident_id, language)))
-          or (withdrawn_language(before, after, post_id) is some(withdrawn)
-            and was is some(shown)
-            and next == shown.with_showing(withdrawn, :unseen)))
-    })
-
-    kept_own_views = tx.keeps_rule(
+    // Views and counts (rules/views.stet).
+    kept_views_are_own = tx.keeps_rule(
       "a resident has one view of a post, which only they, a correction or a withdrawal can change",
-      own_views,
+      views_are_own(before, after, tx),
     )
-    proved require kept_own_views
+    proved require kept_views_are_own
 
-    readers_add_up = views.totals_match(
-      before.views,
-      key: view => view.post,
-      amount: view => view.readers(),
-      totals: posts,
-      totals_before: before.posts,
-      total: post => post.counts.readers,
-    )
     kept_readers_add_up =
-      tx.keeps_rule("a post's readers are counted from its views", readers_add_up)
+      tx.keeps_rule("a post's readers are counted from its views", readers_add_up(before, after))
     proved require kept_readers_add_up
 
-    votes_add_up = views.totals_match(
-      before.views,
-      key: view => view.post,
-      amount: view => view.votes(),
-      totals: posts,
-      totals_before: before.posts,
-      total: post => post.counts.votes,
-    )
-    kept_votes_add_up = tx.keeps_rule("a post's votes are counted from its views", votes_add_up)
+    kept_votes_add_up =
+      tx.keeps_rule("a post's votes are counted from its views", votes_add_up(before, after))
     proved require kept_votes_add_up
-
-    authors_are_marked = views.all_changes(before.views, ((resident_id, post_id), _, next) => {
-      next?.is_own == after.is_author(resident_id, post_id)
-    })
 
     kept_authors_are_marked = tx.keeps_rule(
       "a view is left out of the counts just when it's the author's",
-      authors_are_marked,
+      authors_are_marked(before, after),
     )
     proved require kept_authors_are_marked
 
-    only_readers_vote = views.all_changes(before.views, (_, was, next) => {
-      next?.has_voted != true or (was is some(earlier) and earlier.is_reader())
-    })
-
     kept_only_readers_vote =
-      tx.keeps_rule("only a post's reader can vote for it", only_readers_vote)
+      tx.keeps_rule("only a post's reader can vote for it", only_readers_vote(before, after))
     proved require kept_only_readers_vote
 
-    // This one is about showings that start to count, and the next about those that already do.
-    only_readable = views.all_changes(before.views, ((resident_id, _), was, next) => {
-      (next?.cy != :readable or was?.cy == :readable or after.can_read(resident_id, :cy))
-        and (next?.en != :readable or was?.en == :readable or after.can_read(resident_id, :en))
-    })
+    kept_only_readable_counts = tx.keeps_rule(
+      "a showing only counts in a language that the resident reads",
+      only_readable_counts(before, after),
+    )
+    proved require kept_only_readable_counts
 
-    kept_only_readable =
-      tx.keeps_rule("a showing only counts in a language that the resident reads", only_readable)
-    proved require kept_only_readable
+    tx.guard_rule(
+      "no showing still counts in a language that was dropped",
+      none_left_counting(before, after),
+    )
 
-    none_left_counting = residents.all_changes(before.residents, (id, _, _) => {
-      (after.can_read(id, :cy) or after.readable_showings(id, :cy) == 0)
-        and (after.can_read(id, :en) or after.readable_showings(id, :en) == 0)
-    })
+    // What's kept for each resident (rules/residents.stet).
+    kept_languages_are_own = tx.keeps_rule(
+      "only a resident can state their own languages",
+      languages_are_own(before, after, tx),
+    )
+    proved require kept_languages_are_own
 
-    tx.guard_rule("no showing still counts in a language that was dropped", none_left_counting)
-
-    // A number that was used twice would hide posts from the later visit.
-    visits_count_up = last_visits.all_changes(before.last_visits, (id, was, next) => {
-      id == tx.user_id and (next else 0) > (was else 0)
-    })
-
-    kept_visits_count_up = tx.keeps_rule("a resident's own visits count up", visits_count_up)
+    kept_visits_count_up =
+      tx.keeps_rule("a resident's own visits count up", visits_count_up(before, after, tx))
     proved require kept_visits_count_up
-
-    own_answers = answers.all_changes(before.answers, ((resident_id, _), was, next) => {
-      resident_id == tx.user_id or (next is none and was is some(kept) and kept.expires <= tx.now)
-    })
 
     tx.guard_rule(
       "only a resident's own request changes an answer that's kept for them",
-      own_answers,
+      answers_are_own(before, after, tx),
     )
 
     // A request may break this rule, and gets 409 with its message.
     tx.guard_rule(
       "a resident has at most 10,000 posts",
-      posts.count_by(it => it.author, tx.user_id) <= 10_000,
+      after.posts.count_by(it => it.author, tx.user_id) <= 10_000,
       message: "You have written too many posts.",
     )
   }
-}
-
-// Returns a post's new language, if this change has given it one.
-fn corrected_language(before: State, after: State, post_id: Str) -> Language? {
-  (was, next) = (try before.posts.get(post_id), try after.posts.get(post_id))
-  if next.language != was.language { next.language } else { none }
-}
-
-// Returns the language of a post's translation, if this change has withdrawn it.
-fn withdrawn_language(before: State, after: State, post_id: Str) -> Language? {
-  (was, next) = (try before.posts.get(post_id), try after.posts.get(post_id))
-  if was.is_translated and not next.is_translated { was.language.other() } else { none }
-}
-
-fn State.has_no_showings(self, post_id: Str, language: Language) -> Bool {
-  @residents.all().keys().all(resident_id => {
-    (@views.get((resident_id, post_id))?.showing(language) else :unseen) is :unseen
-  })
 }
 
 pub fn State.resident(self, id: Str) -> Resident {

@@ -148,7 +148,7 @@ fn translate(edit state: State, translator: Str) {
 }
 
 test "only a translator translates, under their own name" {
-  rule = "only a translator translates, under their own name"
+  rule = "only a translator translates, under their own name, or withdraws a translation"
   expect broken_rule("tom", state => translate(edit state, "tom")) is none
   expect broken_rule("tom", state => translate(edit state, "bo")) == rule
   expect broken_rule("bo", state => translate(edit state, "bo")) == rule
@@ -245,7 +245,7 @@ fn withdraw(edit state: State, bos_view: View) {
 
 test "only a translator withdraws a translation, and its post is then marked as untranslated" {
   expect broken_rule_in(read_by_bo(), "bo", state => withdraw(edit state, View { post: "p" }))
-    == "only a translator translates, under their own name"
+    == "only a translator translates, under their own name, or withdraws a translation"
 
   rule = "a post is marked as translated when it has a translation"
   expect broken_rule_in(read_by_bo(), "tom", state => state.translations.remove("p")) == rule
