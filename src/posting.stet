@@ -5,16 +5,15 @@ import server/http { Created, Reply, Request, Response, SignedIn }
 import server/saved_state { Tx }
 import server/verbs { Verbs }
 import ./languages { Language }
-import ./state { database, Depth, is_blank, Post, PostText, State }
+import ./state { database, Depth, Post, State }
+import ./texts { NewPostText }
 
 pub fn add_routes(edit router: http.Router<Text>) {
   router.write("POST /posts", start_thread)
   router.write("POST /posts/:id/replies", reply)
 }
 
-type NewText = PostText where not is_blank(it), "must be 1 to 4,000 characters"
-
-data NewPost is Json { language: Language, text: NewText }
+data NewPost is Json { language: Language, text: NewPostText }
 data Posted is Json { id: Text }
 
 fn depth_below(parent: Post) -> Depth {

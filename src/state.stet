@@ -3,12 +3,12 @@
 part rules/posts, rules/residents, rules/translations, rules/views
 
 import error
-import unicode
 import server/saved_state { Tx }
 import server/store
 import ./languages { Language, Languages }
 import ./ranking { Count, Counts }
 import ./roles
+import ./texts { is_blank, PostText, TranslationText }
 import ./views { View }
 import ./waiting
 
@@ -21,22 +21,6 @@ pub ResidentIndexes is store.Indexes<Text, Resident> {
     if not resident.reads.has(:cy) { @cannot_read.add(Language.cy.name) }
     if not resident.reads.has(:en) { @cannot_read.add(Language.en.name) }
   }
-}
-
-pub type PostText = Text
-  where not unicode.trim(it).is_empty() and it.char_count() <= 4_000,
-    "must be 1 to 4,000 characters"
-
-// A translation may need more words than its original.
-pub type TranslationText = Text
-  where not unicode.trim(it).is_empty() and it.char_count() <= 8_000,
-    "must be 1 to 8,000 characters"
-
-// Older posts and translations may be blank, so their types allow it, and a rule refuses new ones.
-pub fn is_blank(text: Str) -> Bool {
-  text.chars.all(c => {
-    c.is_space() or unicode.category(c) is :control or unicode.is_default_ignorable(c)
-  })
 }
 
 pub data Translation { translator: Text, text: TranslationText }

@@ -5,7 +5,8 @@ import server/http { Request, Response }
 import server/verbs { Verbs }
 import ./languages { Language }
 import ./roles { Translator }
-import ./state { database, is_blank, Post, State, Translation, TranslationText }
+import ./state { database, Post, State, Translation }
+import ./texts { NewTranslationText }
 
 pub fn add_routes(edit router: http.Router<Text>) {
   router.write("PUT /posts/:id/translation", translate)
@@ -17,10 +18,8 @@ pub fn check_bilingual(state: State, translator_id: Str) {
   }
 }
 
-type NewText = TranslationText where not is_blank(it), "must be 1 to 8,000 characters"
-
 // `language` is the one that the text is in, which catches a translation sent to the wrong post.
-data NewTranslation is Json { language: Language, text: NewText }
+data NewTranslation is Json { language: Language, text: NewTranslationText }
 
 fn save_translation(edit state: State, translator_id: Str, post_id: Str, new: NewTranslation) {
   claim every id: Text {
