@@ -7,6 +7,7 @@ import server/http { Request, Response, SignedIn }
 import server/saved_state { Tx }
 import server/verbs { Verbs }
 import ./languages { Language, Languages }
+import ./recounting { is_no_worse_off }
 import ./state { database, Resident, State }
 
 pub fn add_routes(edit router: http.Router<Text>) {
@@ -15,13 +16,6 @@ pub fn add_routes(edit router: http.Router<Text>) {
 
 // Other writers wait for a change, so a long history is corrected this many views at a time.
 pub data Batch { views: Int } where views > 0
-
-pub spec fn is_no_worse_off(before: State, after: State, id: Str) -> Bool {
-  was = before.posts.row(id) else return true
-  after.posts.row(id) is some(post)
-    and post.counts.votes == was.counts.votes
-    and post.counts.readers <= was.counts.readers
-}
 
 // Marks up to `limit` of a resident's showings in this language as ones that they couldn't read.
 fn discount_showings(edit state: State, resident_id: Str, language: Language, limit: Int) {

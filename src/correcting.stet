@@ -4,10 +4,9 @@ import json { Json }
 import server/http { Request, Response }
 import server/verbs { Verbs }
 import ./languages { Language }
-import ./changing_languages { is_no_worse_off }
+import ./recounting { counts_against, is_no_worse_off }
 import ./roles { Translator }
 import ./state { database, Post, State }
-import ./translating
 
 pub fn add_routes(edit router: http.Router<Text>) {
   // A correction is one change however many were shown the post, and 100,000 take most of a second.
@@ -27,38 +26,6 @@ spec fn is_moved(
     some(was) => after.views.row((resident_id, post_id)) == was.corrected_to(language, can_read)
     none => after.views.row((resident_id, post_id)) is none
   }
-}
-
-// A correction is rare, so it looks up each resident. An index of views by post would cost memory
-// and time at every showing.
-fn move_showings(edit state: State, post_id: Str, language: Language) {
-  claim every id: Text { is_no_worse_off(old state, state, id) }
-  claim if succeeds {
-    every id: Text {
-      if state.residents.row(id) is not none { is_moved(old state, state, id, post_id, language) }
-    }
-  }
-
-  residents = state.residents.all().keys()
-  for done, resident_id in residents {
-    invariant every id: Text { is_no_worse_off(old state, state, id) }
-    invariant every i in 0..done { is_moved(old state, state, residents[i], post_id, language) }
-    invariant every key: (Text, Text) {
-      state.views.row(key) == (old state).views.row(key)
-        or (key.1 == post_id and any i in 0..done { residents[i] == key.0 })
-    }
-
-    invariant state.posts.row(post_id)?.language == (old state).posts.row(post_id)?.language
-
-    if not state.views.has((resident_id, post_id)) { continue }
-    can_read = state.can_read(resident_id, language)
-    state.edit_view(resident_id, post_id, view => view.corrected_to(language, can_read))
-  }
-}
-
-// Whether the resident lowers the post's approval.
-pub spec fn counts_against(state: State, resident_id: Str, post_id: Str) -> Bool {
-  state.views.row((resident_id, post_id)) is some(view) and view.readers() > view.votes()
 }
 
 pub fn correct_language(edit state: State, translator_id: Str, post_id: Str, language: Language) {
@@ -87,7 +54,7 @@ pub fn correct_language(edit state: State, translator_id: Str, post_id: Str, lan
     }
   }
 
-  translating.check_bilingual(state, translator_id)
+  roles.check_bilingual(state, translator_id)
   post = state.post(post_id)
   if language == post.language { return }
   if post.is_translated {
@@ -95,7 +62,7 @@ pub fn correct_language(edit state: State, translator_id: Str, post_id: Str, lan
   }
 
   state.posts.put(post_id, Post { ..post, language })
-  move_showings(edit state, post_id, language)
+  recounting.amend_views(edit state, post_id, :corrected_to(language))
 }
 
 data Correction is Json { language: Language }

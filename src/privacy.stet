@@ -99,11 +99,11 @@ pub fn votes_and_receptions_keep_secrets(
   proof_only(identical(before, after))
 }
 
-fn is_accepted(state: State, caller: Str, id: Str, language: Language) -> Bool fails nothing {
+fn is_accepted<E>(state: State, change: fn(edit State) fails E) -> Bool fails nothing {
   var next = copy state
 
   // allow(lost-edit): only the answer is wanted
-  correcting.correct_language(edit next, caller, id, language) catch _ { return false }
+  change(edit next) catch _ { return false }
   true
 }
 
@@ -119,17 +119,9 @@ pub fn a_correction_keeps_secrets(
 
   if caller == owner { return proof_only(true) }
   other = with_secret(state, owner, secret)
-  before = is_accepted(state, caller, id, language)
-  after = is_accepted(other, caller, id, language)
+  before = is_accepted(state, next => correcting.correct_language(edit next, caller, id, language))
+  after = is_accepted(other, next => correcting.correct_language(edit next, caller, id, language))
   proof_only(before == after)
-}
-
-fn can_withdraw(state: State, caller: Str, id: Str) -> Bool fails nothing {
-  var next = copy state
-
-  // allow(lost-edit): only the answer is wanted
-  withdrawing.remove_translation(edit next, caller, id) catch _ { return false }
-  true
 }
 
 pub fn a_withdrawal_keeps_secrets(
@@ -143,8 +135,8 @@ pub fn a_withdrawal_keeps_secrets(
 
   if caller == owner { return proof_only(true) }
   other = with_secret(state, owner, secret)
-  before = can_withdraw(state, caller, id)
-  after = can_withdraw(other, caller, id)
+  before = is_accepted(state, next => withdrawing.remove_translation(edit next, caller, id))
+  after = is_accepted(other, next => withdrawing.remove_translation(edit next, caller, id))
   proof_only(before == after)
 }
 

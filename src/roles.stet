@@ -3,13 +3,19 @@ import error
 import server/http { Request, Response, Staff }
 import server/members
 import server/verbs { Verbs }
-import ./state { database }
+import ./state { database, State }
 
 const resident = 0
 pub const translator = 1
 pub const admin = 2
 
 pub type Translator = verbs.HasRole<Text, translator>
+
+pub fn check_bilingual(state: State, translator_id: Str) {
+  if not state.is_bilingual(translator_id) {
+    fail error.forbidden("A translator has to read both languages.", code: "not_bilingual")
+  }
+}
 
 pub fn add_routes(edit router: http.Router<Text>) {
   router.write("PUT /translators/:name", appoint)

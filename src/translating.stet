@@ -12,12 +12,6 @@ pub fn add_routes(edit router: http.Router<Text>) {
   router.write("PUT /posts/:id/translation", translate)
 }
 
-pub fn check_bilingual(state: State, translator_id: Str) {
-  if not state.is_bilingual(translator_id) {
-    fail error.forbidden("A translator has to read both languages.", code: "not_bilingual")
-  }
-}
-
 // `language` is the one that the text is in, which catches a translation sent to the wrong post.
 data NewTranslation is Json { language: Language, text: NewTranslationText }
 
@@ -33,7 +27,7 @@ fn save_translation(edit state: State, translator_id: Str, post_id: Str, new: Ne
       and stored.language != new.language)
   claim if succeeds { state.translations.row(post_id)?.text == new.text }
 
-  check_bilingual(state, translator_id)
+  roles.check_bilingual(state, translator_id)
   post = state.post(post_id)
   if new.language == post.language {
     fail error.conflict("The post was written in that language.", code: "same_language")

@@ -1,12 +1,10 @@
 // Withdrawing a mistaken translation, as if nobody had been shown it.
 import server/http { Request, Response }
 import server/verbs { Verbs }
-import ./correcting { counts_against }
 import ./languages { Language }
-import ./changing_languages { is_no_worse_off }
+import ./recounting { counts_against, is_no_worse_off }
 import ./roles { Translator }
 import ./state { database, Post, State }
-import ./translating
 import ./views { View }
 
 pub fn add_routes(edit router: http.Router<Text>) {
@@ -28,37 +26,6 @@ spec fn is_forgotten(
     some(was) if language is :cy => some(View { ..was, cy: :unseen })
     some(was) => some(View { ..was, en: :unseen })
     none => none
-  }
-}
-
-// As with a correction, this is too rare to be worth an index of views by post.
-fn forget_showings(edit state: State, post_id: Str, language: Language) {
-  claim every id: Text { is_no_worse_off(old state, state, id) }
-  claim if succeeds {
-    every id: Text {
-      if state.residents.row(id) is not none {
-        is_forgotten(old state, state, id, post_id, language)
-      }
-    }
-  }
-
-  residents = state.residents.all().keys()
-  for done, resident_id in residents {
-    invariant every id: Text { is_no_worse_off(old state, state, id) }
-    invariant every i in 0..done {
-      is_forgotten(old state, state, residents[i], post_id, language)
-    }
-
-    invariant every key: (Text, Text) {
-      state.views.row(key) == (old state).views.row(key)
-        or (key.1 == post_id and any i in 0..done { residents[i] == key.0 })
-    }
-
-    invariant state.posts.row(post_id)?.is_translated
-      == (old state).posts.row(post_id)?.is_translated
-
-    if not state.views.has((resident_id, post_id)) { continue }
-    state.edit_view(resident_id, post_id, view => view.with_showing(language, :unseen))
   }
 }
 
@@ -89,13 +56,13 @@ pub fn remove_translation(edit state: State, translator_id: Str, post_id: Str) {
     }
   }
 
-  translating.check_bilingual(state, translator_id)
+  roles.check_bilingual(state, translator_id)
   post = state.post(post_id)
   if not post.is_translated { return }
 
   state.translations.remove(post_id)
   state.posts.put(post_id, Post { ..post, is_translated: false })
-  forget_showings(edit state, post_id, post.language.other())
+  recounting.amend_views(edit state, post_id, :withdrawn(post.language.other()))
 }
 
 fn withdraw(by: Translator, request: Request, id: Str) -> Response {
