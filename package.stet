@@ -6,4 +6,5 @@ limits src/main.stet
   may read $BACKUP_SENT
   // `including` lets an operator link a subfolder to another disk, which they name in MORE_DATA.
   may edit ($DATA or data) including $MORE_DATA
-  only src/showing, src/privacy may use src/showing.as_shown
+  only src/showing, src/privacy may use src/versions.as_shown
+  only src/showing may use src/recording.record_all

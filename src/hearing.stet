@@ -4,12 +4,15 @@ import json { Json }
 import server/http { Request, Response, SignedIn }
 import server/verbs { Verbs }
 import ./answers
+import ./list_index
 import ./queue
 import ./ranking { Count }
-import ./list_index
-import ./showing { SentPost }
+import ./recording { is_counted, is_recorded, is_untouched }
+import ./sent_posts { is_sent, SentPost }
+import ./showing
 import ./state { database, front_page, Post, State }
 import ./top_replies { Pick }
+import ./versions { is_chosen, is_true_to }
 import ./waiting
 
 pub fn add_routes(edit router: http.Router<Text>) {
@@ -279,8 +282,8 @@ fn hold(edit state: State, resident_id: Str, parent: Text, wanted: Wanted, now: 
     every sent in result.posts {
       sent.all(it => {
         it.can_read
-          and showing.is_true_to(old state, resident_id, now, it)
-          and showing.is_recorded(state, resident_id, it)
+          and is_true_to(old state, resident_id, now, it)
+          and is_recorded(state, resident_id, it)
       })
     }
   }
@@ -304,8 +307,8 @@ fn hold(edit state: State, resident_id: Str, parent: Text, wanted: Wanted, now: 
   claim if succeeds {
     every sent in result.posts {
       sent.all(it => {
-        showing.is_chosen(old state, resident_id, none, it)
-          and showing.is_counted(old state, state, resident_id, it.id, it.language)
+        is_chosen(old state, resident_id, none, it)
+          and is_counted(old state, state, resident_id, it.id, it.language)
       })
     }
   }
@@ -313,7 +316,7 @@ fn hold(edit state: State, resident_id: Str, parent: Text, wanted: Wanted, now: 
   // Nothing is recorded for a post that's passed over, or for a reply that's held back.
   claim if succeeds {
     every id: Text {
-      showing.is_sent(result.posts, id) or showing.is_untouched(old state, state, resident_id, id)
+      is_sent(result.posts, id) or is_untouched(old state, state, resident_id, id)
     }
   }
 

@@ -6,11 +6,14 @@ import server/saved_state { Tx }
 import server/verbs { Verbs }
 import ./answers
 import ./languages { Language }
-import ./ranking
 import ./list_index { crowd_out, is_in_list, is_in_order, key_of, Rank }
-import ./showing { SentPost }
+import ./ranking
+import ./recording { is_counted, is_recorded, is_unchanged_if_own, is_untouched }
+import ./sent_posts { is_sent, is_sent_readable, SentPost }
+import ./showing
 import ./state { database, front_page, State }
 import ./top_replies
+import ./versions { is_chosen, is_true_to }
 import ./views { View }
 import ./visits { PageOfVisit }
 
@@ -110,9 +113,7 @@ fn show_at(
 ) -> Listing {
   // The scores that are shown are the posts' own, and never rise down the page.
   claim if succeeds {
-    every sent in result.posts {
-      sent.all(it => showing.is_true_to(old state, resident_id, now, it))
-    }
+    every sent in result.posts { sent.all(it => is_true_to(old state, resident_id, now, it)) }
   }
 
   claim if succeeds {
@@ -149,19 +150,17 @@ fn show_at(
 
   // As in `showing.show`, each is recorded, and one that the resident can't read changes no post.
   claim if succeeds {
-    every sent in result.posts { sent.all(it => showing.is_recorded(state, resident_id, it)) }
+    every sent in result.posts { sent.all(it => is_recorded(state, resident_id, it)) }
   }
 
   claim if succeeds {
     every id: Text {
-      state.posts.row(id) == (old state).posts.row(id) or showing.is_sent_readable(result.posts, id)
+      state.posts.row(id) == (old state).posts.row(id) or is_sent_readable(result.posts, id)
     }
   }
 
   // Nor does one that the resident wrote.
-  claim every id: Text {
-    showing.is_unchanged_if_own(old state, state, resident_id, id)
-  }
+  claim every id: Text { is_unchanged_if_own(old state, state, resident_id, id) }
 
   // Each has its first reply just if that was asked for, and the two are shown and counted alike.
   claim if succeeds {
@@ -171,8 +170,8 @@ fn show_at(
   claim if succeeds {
     every sent in result.posts {
       sent.all(it => {
-        showing.is_chosen(old state, resident_id, wanted.language, it)
-          and showing.is_counted(old state, state, resident_id, it.id, it.language)
+        is_chosen(old state, resident_id, wanted.language, it)
+          and is_counted(old state, state, resident_id, it.id, it.language)
       })
     }
   }
@@ -180,7 +179,7 @@ fn show_at(
   // Nothing is recorded for a post or a reply that isn't sent.
   claim if succeeds {
     every id: Text {
-      showing.is_sent(result.posts, id) or showing.is_untouched(old state, state, resident_id, id)
+      is_sent(result.posts, id) or is_untouched(old state, state, resident_id, id)
     }
   }
 
@@ -226,14 +225,14 @@ fn mark_listed(edit state: State, resident_id: Str, ids: [Text], place: PageOfVi
 
   claim every id: Text { counts_the_same(old state, state, resident_id, id) }
   claim every id: Text {
-    ids.has(id) or showing.is_untouched(old state, state, resident_id, id)
+    ids.has(id) or is_untouched(old state, state, resident_id, id)
   }
 
   for done, id in ids {
     invariant every i in 0..done { is_listed_at(state, resident_id, ids[i], place) }
     invariant every other: Text { counts_the_same(old state, state, resident_id, other) }
     invariant every other: Text {
-      ids.has(other) or showing.is_untouched(old state, state, resident_id, other)
+      ids.has(other) or is_untouched(old state, state, resident_id, other)
     }
 
     state.edit_view(resident_id, id, view => View { ..view, listings: view.listings.adding(place) })

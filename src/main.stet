@@ -17,11 +17,12 @@ import ./changing_languages
 import ./correcting
 import ./hearing
 import ./lists
+import ./opening
 import ./posting
 import ./privacy
 import ./queue
+import ./receptions
 import ./roles
-import ./showing
 import ./state { database }
 import ./translating
 import ./upgrading
@@ -31,7 +32,8 @@ import ./withdrawing
 fn add_routes(edit router: http.Router<Text>) {
   accounts.add_routes(edit router)
   posting.add_routes(edit router)
-  showing.add_routes(edit router)
+  opening.add_routes(edit router)
+  receptions.add_routes(edit router)
   voting.add_routes(edit router)
   lists.add_routes(edit router)
   hearing.add_routes(edit router)

@@ -3,9 +3,10 @@
 import ./correcting
 import ./languages { Language, Languages }
 import ./queue
-import ./showing
+import ./receptions
 import ./state { Resident, State }
 import ./top_replies
+import ./versions
 import ./views { View }
 import ./voting
 import ./withdrawing
@@ -47,8 +48,8 @@ pub fn a_shown_post_keeps_secrets(
 
   if caller == owner { return proof_only(true) }
   other = with_secret(state, owner, secret)
-  before = outcome(() => showing.as_shown(state, caller, id, asked, now))
-  after = outcome(() => showing.as_shown(other, caller, id, asked, now))
+  before = outcome(() => versions.as_shown(state, caller, id, asked, now))
+  after = outcome(() => versions.as_shown(other, caller, id, asked, now))
   proof_only(identical(before, after))
 }
 
@@ -93,9 +94,9 @@ pub fn votes_and_receptions_keep_secrets(
   if caller == owner { return proof_only(true) }
   other = with_secret(state, owner, secret)
   before =
-    outcome(() => showing.reception_for(after_voting(state, vote, caller, id), caller, id, now))
+    outcome(() => receptions.reception_for(after_voting(state, vote, caller, id), caller, id, now))
   after =
-    outcome(() => showing.reception_for(after_voting(other, vote, caller, id), caller, id, now))
+    outcome(() => receptions.reception_for(after_voting(other, vote, caller, id), caller, id, now))
   proof_only(identical(before, after))
 }
 
