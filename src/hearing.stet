@@ -196,11 +196,9 @@ fn reply_to_offer(state: State, resident_id: Str, parent: Text, now: Moment) -> 
   id
 }
 
-spec fn reply_of(pick: Pick) -> Text? { try pick.top_reply }
-
 // Whether any top reply is its post's first, and could be offered in its own right.
 spec fn can_come_along(state: State, resident_id: Str, now: Moment, pick: Pick) -> Bool {
-  if reply_of(pick) is some(reply) {
+  if pick.top_reply is :chosen(reply) {
     top_replies.is_first_reply(state, pick.id, reply)
       and can_be_offered(state, resident_id, pick.id, now, reply)
   }
@@ -210,16 +208,16 @@ spec fn can_come_along(state: State, resident_id: Str, now: Moment, pick: Pick) 
 spec fn has_a_place(state: State, ids: [Text], picks: [Pick], author: Text?) -> Bool {
   (any id in ids { author_of(state, id) == author })
     or (any pick in picks {
-      reply_of(pick) is some(reply) and author_of(state, reply) == author
+      pick.top_reply is :chosen(reply) and author_of(state, reply) == author
     })
 }
 
 // Whether no top reply has the same author as one of the posts, or as an earlier top reply.
 spec fn have_new_authors(state: State, ids: [Text], picks: [Pick]) -> Bool {
   every j in 0..picks.size {
-    if reply_of(picks[j]) is some(reply) {
+    if picks[j].top_reply is :chosen(reply) {
       (every id in ids { author_of(state, id) != author_of(state, reply) }) and every i in 0..j {
-        if reply_of(picks[i]) is some(earlier) {
+        if picks[i].top_reply is :chosen(earlier) {
           author_of(state, earlier) != author_of(state, reply)
         }
       }
@@ -233,7 +231,7 @@ fn with_top_replies(state: State, resident_id: Str, ids: [Text], now: Moment) ->
   claim if succeeds {
     result.size == ids.size and every i, pick in result {
       pick.id == ids[i]
-        and pick.top_reply is not none
+        and pick.top_reply is not :not_asked
         and can_come_along(state, resident_id, now, pick)
     }
   }
@@ -244,7 +242,7 @@ fn with_top_replies(state: State, resident_id: Str, ids: [Text], now: Moment) ->
   for done, id in ids {
     invariant picks.size == done and every i, pick in picks {
       pick.id == ids[i]
-        and pick.top_reply is not none
+        and pick.top_reply is not :not_asked
         and can_come_along(state, resident_id, now, pick)
     }
 
@@ -258,9 +256,9 @@ fn with_top_replies(state: State, resident_id: Str, ids: [Text], now: Moment) ->
     if reply_to_offer(state, resident_id, id, now) is some(reply)
         and not authors.has(state.post(reply).author) {
       authors.push(state.post(reply).author)
-      picks.push(Pick { id, top_reply: some(some(reply)) })
+      picks.push(Pick { id, top_reply: :chosen(reply) })
     } else {
-      picks.push(Pick { id, top_reply: some(none) })
+      picks.push(Pick { id, top_reply: :nothing_to_send })
     }
   }
 
@@ -291,7 +289,7 @@ fn hold(edit state: State, resident_id: Str, parent: Text, wanted: Wanted, now: 
   // There are top replies only if they were asked for, and they keep the rules for offered posts.
   claim if succeeds {
     every sent in result.posts {
-      (sent.top_reply is not none) == wanted.top_reply
+      (sent.pick().top_reply is not :not_asked) == wanted.top_reply
         and can_come_along(old state, resident_id, now, sent.pick())
     }
   }

@@ -23,14 +23,30 @@ pub data ShownPost {
 
 pub ShownPost is Json { writes_null = true }
 
-// A post in an answer. `top_reply` is left out if it's none, and is null if it's some(none).
-pub data SentPost { post: Flat<ShownPost>, top_reply: ShownPost?? }
+// A post in an answer. JSON needs a `??` for a field that may be left out or be null. Only this
+// module sees that, and the others use the methods below.
+pub type SentPost { pub readonly post: Flat<ShownPost>, top_reply: ShownPost?? }
 
 pub SentPost is Json
 
+// This has no `top_reply` field.
+pub fn SentPost.alone(take post: ShownPost) -> SentPost {
+  SentPost { post: Flat(post), top_reply: none }
+}
+
+// This has one, which is null if there's no reply.
+pub fn SentPost.with_top_reply(take post: ShownPost, take reply: ShownPost?) -> SentPost {
+  SentPost { post: Flat(post), top_reply: some(reply) }
+}
+
+// Returns the top reply, if one is sent.
+pub fn SentPost.reply(self) -> read ShownPost? {
+  if @top_reply is some(some(reply)) { reply } else { none }
+}
+
 // Whether `holds` is true of the post, and of any top reply that it comes with.
 pub spec fn SentPost.all(self, holds: fn(ShownPost) -> Bool) -> Bool {
-  holds(@post.value) and if @top_reply is some(some(reply)) { holds(reply) }
+  holds(@post.value) and if @reply() is some(reply) { holds(reply) }
 }
 
 // Whether an answer has this post, at the top level or as a top reply.
@@ -46,9 +62,9 @@ pub spec fn SentPost.pick(self) -> Pick {
   Pick {
     id: @post.value.id,
     top_reply: match @top_reply {
-      some(some(reply)) => some(some(reply.id))
-      some(none) => some(none)
-      none => none
+      some(some(reply)) => :chosen(reply.id)
+      some(none) => :nothing_to_send
+      none => :not_asked
     },
   }
 }

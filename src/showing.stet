@@ -1,7 +1,6 @@
 // Showing posts to residents, which every /show route does through `show`. Each showing is
 // recorded, so those routes are POSTs: a GET may be prefetched, or set off by another site's link,
 // and nobody would have seen the post.
-import format { Flat }
 import ./languages { Language }
 import ./recording { is_counted, is_recorded, is_unchanged_if_own, is_untouched, other_readers }
 import ./sent_posts { is_sent_readable, SentPost }
@@ -74,7 +73,7 @@ fn as_sent(state: State, resident_id: Str, pick: Pick, asked: Language?, now: Mo
     result.post.value == as_shown(state, resident_id, pick.id, asked, now)
   }
 
-  claim if succeeds and result.top_reply is some(some(reply)) {
+  claim if succeeds and result.reply() is some(reply) {
     reply == as_shown(state, resident_id, reply.id, asked, now)
   }
 
@@ -84,12 +83,10 @@ fn as_sent(state: State, resident_id: Str, pick: Pick, asked: Language?, now: Mo
     })
   }
 
-  SentPost {
-    post: Flat(as_shown(state, resident_id, pick.id, asked, now)),
-    top_reply: match pick.top_reply {
-      some(some(id)) => some(some(as_shown(state, resident_id, id, asked, now)))
-      some(none) => some(none)
-      none => none
-    },
+  post = as_shown(state, resident_id, pick.id, asked, now)
+  match pick.top_reply {
+    :not_asked => SentPost.alone(post)
+    :nothing_to_send => SentPost.with_top_reply(post, none)
+    :chosen(id) => SentPost.with_top_reply(post, as_shown(state, resident_id, id, asked, now))
   }
 }

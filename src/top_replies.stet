@@ -2,12 +2,14 @@
 import ./list_index { is_in_list, key_of }
 import ./state { State }
 
-// A post that's about to be shown. `top_reply` is none unless the resident asked for top replies,
-// and some(none) if there isn't one to send.
-pub data Pick { id: Text, top_reply: Text?? = none }
+// Whether the resident asked for top replies, and if so the id of the one to send.
+pub type TopReply = not_asked | nothing_to_send | chosen(Text)
+
+// A post that's about to be shown.
+pub data Pick { id: Text, top_reply: TopReply = :not_asked }
 
 pub spec fn Pick.has(self, id: Str) -> Bool {
-  @id == id or (@top_reply is some(some(reply)) and reply == id)
+  @id == id or (@top_reply is :chosen(reply) and reply == id)
 }
 
 // Whether `id` is a direct reply to `parent`, and none of the others scores more.
@@ -22,9 +24,9 @@ pub spec fn is_first_reply(state: State, parent: Str, id: Str) -> Bool {
 pub spec fn Pick.is_as_asked(self, state: State, wants_top_reply: Bool) -> Bool {
   opaque
   match @top_reply {
-    none => not wants_top_reply
-    some(none) => wants_top_reply and every other: Text { not is_in_list(state, @id, other) }
-    some(some(reply)) => wants_top_reply and is_first_reply(state, @id, reply)
+    :not_asked => not wants_top_reply
+    :nothing_to_send => wants_top_reply and every other: Text { not is_in_list(state, @id, other) }
+    :chosen(reply) => wants_top_reply and is_first_reply(state, @id, reply)
   }
 }
 
@@ -41,5 +43,7 @@ pub fn first_reply(state: State, id: Text) -> Text? {
 pub fn pick(state: State, id: Text, wants_top_reply: Bool) -> Pick {
   claim result.id == id and result.is_as_asked(state, wants_top_reply)
 
-  Pick { id, top_reply: if wants_top_reply { some(first_reply(state, id)) } else { none } }
+  if not wants_top_reply { return Pick { id } }
+  reply = first_reply(state, id) else return Pick { id, top_reply: :nothing_to_send }
+  Pick { id, top_reply: :chosen(reply) }
 }
