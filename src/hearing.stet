@@ -4,9 +4,10 @@ import json { Json }
 import server/http { Request, Response, SignedIn }
 import server/verbs { Verbs }
 import ./answers
+import ./languages { Languages }
 import ./list_index
 import ./queue
-import ./ranking { Count }
+import ./ranking
 import ./recording { is_counted, is_recorded, is_untouched }
 import ./sent_posts { is_sent, SentPost }
 import ./showing
@@ -56,6 +57,13 @@ spec fn can_be_offered(state: State, resident_id: Str, parent: Str, now: Moment,
       and (view.cy is :readable or view.en is :readable or view.has_voted))
 }
 
+// Whether a waiting post may go to this resident. `reads` and `post` have to be as they're stored.
+fn may_offer(state: State, resident_id: Str, reads: Languages, id: Str, post: Post) -> Bool {
+  (post.is_translated or reads.has(post.language))
+    and post.author != resident_id
+    and not state.view(resident_id, id).is_reader()
+}
+
 // A hearing is in ascending order of this. Claims say nothing of posts that tie on all three.
 spec fn turn_of(state: State, id: Str) -> (Int, Int, Moment) {
   post = state.posts.row(id) else return (0, 0, Moment.epoch())
@@ -65,10 +73,8 @@ spec fn turn_of(state: State, id: Str) -> (Int, Int, Moment) {
 
 spec fn author_of(state: State, id: Str) -> Text? { state.posts.row(id)?.author }
 
-// `locked_out` is the number of residents who can read no version of the post.
-data Candidate { id: Text, locked_out: Count, readers: Count, posted: Moment }
-
-fn Candidate.turn(self) -> (Int, Int, Moment) { (-@locked_out, @readers, @posted) }
+// `turn` is as `turn_of` gives it.
+data Candidate { id: Text, turn: (Int, Int, Moment) }
 
 // Whether each is its author's, can be offered, and has its true figures.
 spec fn are_offers(
@@ -81,7 +87,7 @@ spec fn are_offers(
   every author, first in firsts {
     can_be_offered(state, resident_id, parent, now, first.id)
       and author_of(state, first.id) == author
-      and first.turn() == turn_of(state, first.id)
+      and first.turn == turn_of(state, first.id)
   }
 }
 
@@ -89,7 +95,7 @@ spec fn are_offers(
 spec fn is_covered(state: State, firsts: Map<Text, Candidate>, id: Str) -> Bool {
   author_of(state, id) is some(author)
     and firsts.get(author) is some(first)
-    and first.turn() <= turn_of(state, id)
+    and first.turn <= turn_of(state, id)
 }
 
 // Returns each author's first post that the resident can be offered.
@@ -119,15 +125,15 @@ fn first_by_author(
       }
     }
 
-    if post.author == resident_id or not (post.is_translated or reads.has(post.language)) {
-      continue
-    }
-
     non_readers = if post.language is :cy { without_welsh } else { without_english }
     locked_out = if post.is_translated { 0 } else { non_readers }
-    candidate = Candidate { id, locked_out, readers: post.counts.readers, posted: post.posted }
-    if firsts.get(post.author) is some(first) and first.turn() <= candidate.turn() { continue }
-    if not state.view(resident_id, id).is_reader() { firsts[post.author] = candidate }
+    turn: (Int, Int, Moment) = (-locked_out, post.counts.readers, post.posted)
+
+    // This comes first, since it spares most posts the lookup of a view.
+    if firsts.get(post.author) is some(first) and first.turn <= turn { continue }
+    if may_offer(state, resident_id, reads, id, post) {
+      firsts[post.author] = Candidate { id, turn }
+    }
   }
 
   firsts
@@ -169,7 +175,7 @@ fn choose(state: State, resident_id: Str, parent: Text, limit: Limit, now: Momen
   }
 
   var candidates = first_by_author(state, resident_id, parent, now).values()
-  candidates.sort_by(it => (it.turn(), it.id[..]))
+  candidates.sort_by(it => (it.turn, it.id[..]))
   candidates.first_items(limit).map(it => copy it.id)
 }
 
@@ -186,14 +192,9 @@ fn reply_to_offer(state: State, resident_id: Str, parent: Text, now: Moment) -> 
 
   id = try top_replies.first_reply(state, parent)
   reply = state.post(id)
-  if waiting.status(reply.counts, ranking.age_seconds(reply.posted, now)) is not :waiting
-      or not (reply.is_translated or state.can_read(resident_id, reply.language))
-      or reply.author == resident_id
-      or state.view(resident_id, id).is_reader() {
-    return none
-  }
-
-  id
+  status = waiting.status(reply.counts, ranking.age_seconds(reply.posted, now))
+  reads = state.resident(resident_id).reads
+  if status is :waiting and may_offer(state, resident_id, reads, id, reply) { id } else { none }
 }
 
 // Whether any top reply is its post's first, and could be offered in its own right.
