@@ -226,7 +226,7 @@ spec fn have_new_authors(state: State, ids: [Text], picks: [Pick]) -> Bool {
   }
 }
 
-// A top reply is a showing too, so one that would break a hearing's rules is held back (NOTES.md).
+// A top reply is a showing too, so one that would break a hearing's rules is held back.
 // The offered posts have the first claim on their authors' places.
 fn with_top_replies(state: State, resident_id: Str, ids: [Text], now: Moment) -> List<Pick> {
   claim if succeeds {
