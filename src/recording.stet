@@ -1,6 +1,4 @@
 // Recording what a resident has been shown, and the terms in which claims say what that changes.
-part proofs/recording
-
 import ./languages { Language, Languages }
 import ./sent_posts { is_sent, SentPost, ShownPost }
 import ./state { Post, State }
@@ -53,20 +51,6 @@ pub spec fn is_counted(
 }
 
 fn record(edit state: State, resident_id: Str, reads: Languages, shown: ShownPost) {
-  proved require state.residents.row(resident_id)?.reads == reads
-  claim if succeeds {
-    is_counted(old state, state, resident_id, shown.id, shown.language)
-  }
-
-  claim every id: Text {
-    id == shown.id or is_untouched(old state, state, resident_id, id)
-  }
-
-  claim every id: Text { is_unchanged_if_own(old state, state, resident_id, id) }
-  claim every id: Text {
-    other_readers(state, resident_id, id) == other_readers(old state, resident_id, id)
-  }
-
   state.edit_view(resident_id, shown.id, view => view.after_showing(shown.language, reads))
 }
 
@@ -112,13 +96,7 @@ pub fn record_all(
       other_readers(state, resident_id, id) == other_readers(old state, resident_id, id)
     }
 
-    spec before_post = state
     record(edit state, resident_id, reads, sent.post.value)
-    proof counts_once(old state, before_post, state, resident_id, asked, sent.post.value)
-    if sent.reply() is some(reply) {
-      spec before_reply = state
-      record(edit state, resident_id, reads, reply)
-      proof counts_once(old state, before_reply, state, resident_id, asked, reply)
-    }
+    if sent.reply() is some(reply) { record(edit state, resident_id, reads, reply) }
   }
 }

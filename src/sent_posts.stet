@@ -39,14 +39,14 @@ pub fn SentPost.with_top_reply(take post: ShownPost, take reply: ShownPost?) -> 
   SentPost { post: Flat(post), top_reply: some(reply) }
 }
 
-// Returns the top reply, if one is sent.
-pub fn SentPost.reply(self) -> read ShownPost? {
+// Returns the top reply, if one is sent. This is `inline` for the proof of `record_all`.
+pub inline fn SentPost.reply(self) -> read ShownPost? {
   if @top_reply is some(some(reply)) { reply } else { none }
 }
 
 // Whether `holds` is true of the post, and of any top reply that it comes with.
 pub spec fn SentPost.all(self, holds: fn(ShownPost) -> Bool) -> Bool {
-  holds(@post.value) and if @reply() is some(reply) { holds(reply) }
+  holds(@post.value) and if @top_reply is some(some(reply)) { holds(reply) }
 }
 
 // Whether an answer has this post, at the top level or as a top reply.
