@@ -241,6 +241,7 @@ fn with_top_replies(state: State, resident_id: Str, ids: [Text], now: Moment) ->
 
   var authors = ids.map(id => state.post(id).author), picks = List<Pick>()
   for done, id in ids {
+    // The first claim holds of the posts so far.
     invariant picks.size == done and every i, pick in picks {
       pick.id == ids[i]
         and pick.top_reply is not :not_asked
