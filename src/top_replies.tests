@@ -3,7 +3,8 @@ import tasks
 import server/scenarios { Reply, TestClient, anonymous, move_clock, wait }
 import ./helpers {
   Forum, counts_of, each_text, forum, is_refused, open_post, own_view, put_translation,
-  read_and_vote, sign_in, sign_up, unseen, vote_for, with_server, write_post, write_reply,
+  read_and_vote, sign_in, sign_up, sign_up_author, unseen, vote_for, with_server, write_post,
+  write_reply,
 }
 
 with scenarios
@@ -214,7 +215,9 @@ test "being sent a top reply isn't a visit to its list" {
 
 test "requests that race count each resident once, and each sees the readers before it" {
   with_server(() => {
-    Forum { sian, huw, bob, eve, .. } = forum()
+    // With the whole `forum`, each run would be longer, and fewer orders would be tried.
+    (sian, huw) = (sign_up_author(), sign_up("huw", [:cy, :en]))
+    (bob, eve) = (sign_up("bob", [:en]), sign_up("eve", [:en]))
     a = write_post(bob, :en, "A")
     r = write_reply(eve, a, :en, "R")
     requests = [(huw, "front-page"), (huw, "posts/{a}"), (sian, "front-page")]
@@ -232,7 +235,7 @@ test "requests that race count each resident once, and each sees the readers bef
 test "whatever fails, a post and its top reply are recorded together or not at all" {
   set_time_limit(120s)
   with_server(() => {
-    Forum { huw, bob, eve, .. } = forum()
+    (huw, bob, eve) = (sign_up("huw", [:cy, :en]), sign_up("bob", [:en]), sign_up("eve", [:en]))
     a = write_post(bob, :en, "A")
     r = write_reply(eve, a, :en, "R")
     reply = simulate(() => ask(huw, "front-page"))
